@@ -1,0 +1,101 @@
+// The artist's outline, flattened to polygons and fitted to the frame. The frame is the square in
+// which every position is measured, whatever units the outline was drawn in.
+import html
+import system
+import vectors { vec2 }
+import ./curves { Curve }
+import ./path_data
+import ./placement { Point }
+
+pub const frame_size = 100.0
+
+// How far a chord may stray from its curve, as a share of the sketch's size.
+const tolerance = 0.0002
+
+// Each ring is a closed polygon. They're filled by the nonzero rule, as SVG's are by default.
+pub type Outline { pub readonly rings: List<List<Point>> }
+
+pub table Problem | message: Str {
+  empty           | "the outline is empty"
+  out_of_range    | "the outline's numbers are too large or too small to work with"
+  not_one_path    | "an SVG file has to have just one <path> or <polygon>, so combine yours into one"
+  transformed     | "the outline has a transform, so apply that to its points first"
+}
+
+pub Problem is Shown {
+  fn text(self) -> LogLine { system.unquoted_line(@message) }
+}
+
+// Reads path data, a list of points, or an SVG file that holds one of those.
+pub fn parse(text: Str) -> Outline {
+  source = text.trim_prefix("\u{feff}")
+  if source.trim_start().starts_with("<") {
+    fit_to_frame(flatten(path_data.parse(only_path(source))))
+  } else {
+    fit_to_frame(flatten(path_data.parse(source)))
+  }
+}
+
+// The foot is the outline's first point. A copy is placed by its foot, and turns about it.
+pub fn Outline.foot(self) -> Point { @rings[0][0] }
+
+// Returns the data of an SVG file's one path.
+fn only_path(svg: Str) -> Text {
+  var paths = List<Text>(), open_tags = List<html.Tag>()
+  for token in html.tokens(svg) {
+    if token is :end(_) { _ = open_tags.pop() }
+    :start(tag) = token else continue
+    if tag.name is "path" | "polygon" {
+      if changes_shape(tag) or open_tags.any(changes_shape) { fail Problem.transformed }
+      paths.push(tag.get("d") else tag.get("points") else fail Problem.empty)
+    }
+
+    if not tag.is_self_closing { open_tags.push(tag) }
+  }
+
+  [path] = paths else fail Problem.not_one_path
+  path
+}
+
+// A plain move makes no difference, since the outline is fitted to the frame anyway.
+fn changes_shape(tag: html.Tag) -> Bool {
+  transform = tag.get("transform") else return false
+  transform.split(')').any(step => not step.is_blank() and not step.contains("translate"))
+}
+
+fn flatten(subpaths: [List<Curve>]) -> List<List<Point>> {
+  controls = subpaths.flat_map(subpath => subpath.flat_map(curve => {
+    [curve.start, curve.first_handle, curve.second_handle, curve.end]
+  }))
+
+  size = bounds_of(controls).size
+  subpaths.map(
+    subpath => [subpath[0].start] + subpath.flat_map(curve => curve.flatten(size * tolerance))
+  )
+}
+
+fn fit_to_frame(rings: [List<Point>]) -> Outline {
+  bounds = bounds_of(rings.join([]))
+  zoom = frame_size / bounds.size
+  middle = vec2(frame_size, frame_size) / 2.0
+  Outline { rings: rings.map(ring => ring.map(point => middle + (point - bounds.center) * zoom)) }
+}
+
+// A square.
+data Bounds { center: Point, size: F64 }
+
+fn bounds_of(points: [Point]) -> Bounds {
+  // Lengths are squared on the way to the frame, and those squares have to fit in a float.
+  if not points.all(point => point.x.abs() < 1e150 and point.y.abs() < 1e150) {
+    fail Problem.out_of_range
+  }
+
+  first = points.first() else fail Problem.empty
+  var low = first, high = first
+  for point in points { (low, high) = (low.min(point), high.max(point)) }
+
+  size = (high - low).max_abs_component()
+  if size == 0.0 { fail Problem.empty }
+  if size < 1e-150 { fail Problem.out_of_range }
+  Bounds { center: low.mix(high, 0.5), size }
+}

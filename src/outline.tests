@@ -1,0 +1,46 @@
+const triangle = "M0 8 L2 0 L4 8"
+
+test "the outline is centered in the frame, and its longer side fills it" {
+  outline = parse(each(triangle, "-1000,80 -980,0 -960,80", "\u{feff}0,8 2,0 4,8"))
+  expect outline.rings == [[vec2(25.0, 100.0), vec2(50.0, 0.0), vec2(75.0, 100.0)]]
+  expect outline.foot() == vec2(25.0, 100.0)
+}
+
+test "it's the curve that fills the frame, and not its handles" {
+  ring = parse("M0 0 Q1 -20 2 0").rings[0]
+  expect ring.map(point => point.y).min() is some(top) and top.abs() < 1e-9
+}
+
+test "an SVG file gives its one path or polygon" {
+  body = each(
+    `<path d="M0 8 L2 0 L4 8"/>`,
+    `<polygon points="0,8 2,0 4,8"></polygon>`,
+    `<g transform="translate(3, 4)"><path d="M0 8 L2 0 L4 8"/></g>`,
+    `<g transform="rotate(9)"></g><!-- <path d=""/> --><path d="M0 8 L2 0 L4 8"/>`,
+  )
+  expect parse("<?xml version='1.0'?>\n<svg><title>A leaf</title>{body}</svg>") == parse(triangle)
+}
+
+test "an SVG file that would be misread is refused" {
+  path = "<path d='{triangle}'/>"
+  expect parse("<svg></svg>") fails Problem.not_one_path
+  expect parse("<svg>{path}{path}</svg>") fails Problem.not_one_path
+  expect parse(
+    "<svg><g transform='translate(0,9) scale(1,-1)'>{path}</g></svg>"
+  ) fails Problem.transformed
+  expect parse("<svg><path transform='rotate(9)' d='{triangle}'/></svg>") fails Problem.transformed
+}
+
+test "an outline with no size, or an absurd one, is refused" {
+  expect parse(each("", "5,5", "5,5 5,5")) fails Problem.empty
+  expect parse(
+    each("0,0 1e308,0 -1e308,1", "0,0 1e-320,0 0,1e-320", "M0 0A1e300 1e300 0 1 0 1 0")
+  ) fails Problem.out_of_range
+}
+
+test "damaged path data is refused, or else fits the frame" (position: u8, byte: Ascii) {
+  var text = copy "M1 1l1e10 0h1v1c1 0 2 1 2 2s1 2 0 3q1 1 0 2t0 2a1 1 0 0 1 2 0z".bytes
+  text[Int(position) % text.size] = byte
+  outline = parse(text.utf8_lossy()) catch _ { return }
+  expect outline.rings.join([]).all(point => (point - 50.0).max_abs_component() < 50.001)
+}
