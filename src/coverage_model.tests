@@ -1,0 +1,50 @@
+// A slow, obvious count of coverage. It asks of every cell whether each copy is on it, and calls
+// none of the geometry that it checks.
+import vectors { vec2 }
+import ./coverage { Coverage }
+import ./outline { Outline }
+import ./placement { Placement, Point }
+
+const cells_across = 160
+
+// Looks at the frame, and `margin` cells beyond each of its sides.
+pub fn count(outline: Outline, placements: [Placement], margin: Int) -> Coverage {
+  var total = Coverage { covered: 0, spill: 0, overlap: 0 }
+  for row in -margin..cells_across + margin {
+    for column in -margin..cells_across + margin {
+      center = (vec2(F64(column), F64(row)) + 0.5) * 100.0 / F64(cells_across)
+      layers = placements.count(placed => holds(outline, undo(placed, outline.rings[0][0], center)))
+      if layers == 0 { continue }
+      if holds(outline, center) {
+        total.covered += 1
+        total.overlap += layers - 1
+      } else {
+        total.spill += layers
+      }
+    }
+  }
+
+  total
+}
+
+// Returns the point of the outline that this placement takes to `point`.
+fn undo(placed: Placement, foot: Point, point: Point) -> Point {
+  away = (point - vec2(F64(placed.x), F64(placed.y))) / F64(placed.scale)
+  angle = F64(placed.turn).to_radians()
+  (sin, cos) = (angle.sin(), angle.cos())
+  foot + vec2(away.x * cos + away.y * sin, away.y * cos - away.x * sin)
+}
+
+fn holds(outline: Outline, point: Point) -> Bool {
+  var winding = 0
+  for ring in outline.rings {
+    for at, from in ring {
+      to = ring[(at + 1) % ring.size]
+      side = (to - from).cross(point - from)
+      if from.x <= point.x < to.x and side > 0.0 { winding += 1 }
+      if to.x <= point.x < from.x and side < 0.0 { winding -= 1 }
+    }
+  }
+
+  winding != 0
+}
