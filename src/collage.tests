@@ -1,0 +1,32 @@
+import ./outline
+import ./placement { Number }
+
+fn square() -> Grid {
+  Grid.of(outline.parse("M0 0 H1 V1 H0")) else panic("it has an area")
+}
+
+fn quarter(x: Number, y: Number) -> Placement { Placement { x, y, turn: 0, scale: 0.5 } }
+
+test "an adjustment that raises the score is kept" {
+  grid = square()
+  var collage = Collage(grid, [quarter(0, 0)], [quarter(25, 0)])
+  expect collage.adjust(1, quarter(50, 0))
+  expect collage.placements == [quarter(0, 0), quarter(50, 0)]
+  expect collage.coverage == Coverage { covered: 12_800, spill: 0, overlap: 0 }
+}
+
+test "one that spills, overlaps or only ties is dropped" {
+  grid = square()
+  var collage = Collage(grid, [quarter(0, 0)], [quarter(50, 0)])
+  expect not collage.adjust(1, each(quarter(60, 0), quarter(40, 0), quarter(50, 50)))
+  expect collage.placements == [quarter(0, 0), quarter(50, 0)]
+  expect collage.coverage == Coverage { covered: 12_800, spill: 0, overlap: 0 }
+}
+
+test "a dropped adjustment leaves no trace in a later count" {
+  grid = square()
+  var collage = Collage(grid, [], [quarter(0, 0), quarter(0, 0)])
+  expect not collage.adjust(0, Placement { x: 500, y: 0, turn: 0, scale: 0.9 })
+  expect collage.adjust(1, quarter(50, 50))
+  expect collage.coverage == Coverage { covered: 12_800, spill: 0, overlap: 0 }
+}
