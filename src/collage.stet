@@ -17,6 +17,7 @@ pub type Collage {
   claim @coverage == coverage.count(@footprints)
 
 pub fn Collage.new(grid: Grid, fixed: [Placement], free: [Placement]) -> Collage {
+  from grid
   claim result.placements == fixed + free and result.fixed() == fixed
 
   placements = fixed + free

@@ -1,0 +1,49 @@
+import ./coverage_model
+import ./outline
+
+// Four half-size copies tile a triangle exactly.
+fn triangle() -> Grid {
+  Grid.of(outline.parse("0,97 41,0 89,83")) else panic("it has an area")
+}
+
+const quick = Request { copies: 3, fixed: [], max_scale: 0.6, rounds: 5, seed: 1 }
+
+test "the search finds the corner that the fixed copies leave bare" {
+  grid = Grid.of(outline.parse("M0 0 H1 V1 H0")) else panic("it has an area")
+  fixed = ["0,0,0,0.5", "50,0,0,0.5", "50,50,0,0.5"].filter_map(Placement.read)
+  found = best_collage(grid, Request { ..quick, copies: 4, fixed, rounds: 200 })
+  expect found.placements[..3] == fixed
+  expect found.score() >= 25_600 * 99 / 100
+}
+
+test "the coverage that's reported is that of the placements that were found" {
+  grid = triangle()
+  found = best_collage(grid, Request { ..quick, seed: each(1..4) })
+  expect found.coverage == coverage_model.count(grid.outline, found.placements, margin: 160)
+}
+
+test "more rounds never give a lower score" {
+  grid = triangle()
+  scores = [0, 1, 2, 5, 20].map(rounds => best_collage(grid, Request { ..quick, rounds }).score())
+  expect scores.is_sorted() and scores[0] < scores[4]
+}
+
+test "a fixed copy stays put, even where it only does harm" {
+  grid = triangle()
+  stray = Placement { x: -500.000001, y: 3, turn: 725, scale: 0.95 }
+  found = best_collage(grid, Request { ..quick, fixed: [stray] })
+  expect found.placements.size == 3 and found.placements[0] == stray
+}
+
+test "free copies keep to even the smallest limit on their scale" {
+  grid = triangle()
+  found = best_collage(grid, Request { ..quick, max_scale: 0.000001 })
+  expect found.placements.all(placed => placed.scale == 0.000001)
+}
+
+test "the seed decides the result" {
+  grid = triangle()
+  first = best_collage(grid, quick).placements
+  expect best_collage(grid, quick).placements == first
+  expect best_collage(grid, Request { ..quick, seed: 2 }).placements != first
+}

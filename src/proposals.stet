@@ -1,0 +1,92 @@
+// Guesses at where free copies might go. Nothing here has to be right, since a collage only keeps
+// what raises its score.
+import random { Rng }
+import vectors { vec2 }
+import extra/space
+import ./coverage { Grid }
+import ./placement { Number, Placement, Point, Scale }
+
+// A copy much smaller than this covers no cells, so the score couldn't guide it back.
+const smallest_scale: Scale = 0.02
+
+pub type Proposer {
+  pub readonly max_scale: Scale,
+  cells: List<Point>,
+  foot: Point,
+  centroid: Point,
+  tip: Point,  // The farthest cell from the foot.
+}
+
+pub fn Proposer.new(grid: Grid, max_scale: Scale) -> Proposer {
+  cells = grid.cell_centers()
+  foot = grid.outline.foot()
+  var sum = vec2(0.0, 0.0)
+  for cell in cells { sum += cell }
+
+  tip = cells.max_by(cell => (cell - foot).length()) else panic("a grid has at least one cell")
+  Proposer { max_scale, foot, centroid: sum / F64(cells.size), tip, cells }
+}
+
+// Lays copies out as a fern does. The first carries on to the tip, and the others branch off the
+// midrib below it, to the left and right in turn.
+pub fn Proposer.frond(self, copies: Size, edit rng: Rng) -> List<Placement> {
+  claim result.size == copies and result.all(placed => placed.scale <= @max_scale)
+
+  lead = F64(@max_scale) * uniform(edit rng, 0.7, 1.0)
+  midrib = (@tip - @foot) * (1.0 - lead)
+  spread = uniform(edit rng, 25.0, 75.0)
+  List.filled_by(copies, index => {
+    if index == 0 { return @rounded(@foot + midrib, 0.0, lead) }
+    height = 1.0 - F64(index) / F64(copies)
+    turn = if index % 2 == 0 { spread } else { -spread }
+    @rounded(@foot + midrib * height, turn, ((1.0 - lead * lead) / F64(copies - 1)).sqrt())
+  })
+}
+
+pub fn Proposer.scatter(self, copies: Size, edit rng: Rng) -> List<Placement> {
+  claim result.size == copies and result.all(placed => placed.scale <= @max_scale)
+
+  List.filled_by(copies, _ => @anywhere(copies, edit rng))
+}
+
+// Drops one of `copies` copies anywhere on the silhouette, pointing roughly away from the foot.
+pub fn Proposer.anywhere(self, copies: Size, edit rng: Rng) -> Placement {
+  center = rng.choice(@cells) else panic("a grid has at least one cell")
+  outward = space.signed_angle_between(@centroid - @foot, center - @foot).to_degrees()
+  turn = outward + 40.0 * rng.normal()
+  @centered(center, turn, uniform(edit rng, 0.4, 1.1) / F64(copies).sqrt())
+}
+
+// Moves, turns and scales a copy by anything from a hair to a leap.
+pub fn Proposer.near(self, placed: Placement, edit rng: Rng) -> Placement {
+  boldness = uniform(edit rng, -4.0, 0.0).exp()
+  shift = vec2(rng.normal(), rng.normal()) * 8.0 * boldness
+  turn = F64(placed.turn) + 25.0 * boldness * rng.normal()
+  scale = F64(placed.scale) * (0.25 * boldness * rng.normal()).exp()
+  @centered(placed.transform(@foot).apply(@centroid) + shift, turn, scale)
+}
+
+// Places a copy by its centroid, since turning about that disturbs the fewest cells.
+fn Proposer.centered(self, center: Point, turn: F64, scale: F64) -> Placement {
+  to_foot = (@foot - @centroid).rotate(space.direction_from_degrees(turn))
+  @rounded(center + to_foot * min(scale, F64(@max_scale)), turn, scale)
+}
+
+// Rounds a guess to numbers that are easy to type, and holds its scale to the allowed range.
+fn Proposer.rounded(self, position: Point, turn: F64, scale: F64) -> Placement {
+  claim result.scale <= @max_scale
+
+  Placement {
+    x: to_places(position.x, 1),
+    y: to_places(position.y, 1),
+    turn: to_places(turn - 360.0 * (turn / 360.0).round(), 1),
+    scale: min(max(to_places(scale, 3), smallest_scale), @max_scale),
+  }
+}
+
+fn to_places(value: F64, places: Int) -> Number {
+  Number.from_float(value, :half_even)?.round(places, :half_even)
+    else panic("a guess is near the frame")
+}
+
+fn uniform(edit rng: Rng, low: F64, high: F64) -> F64 { low + (high - low) * rng.float() }
