@@ -1,0 +1,51 @@
+import vectors { vec2 }
+
+const corner = vec2(0.0, 0.0)
+
+fn with_scales(scales: [Scale]) -> List<Placement> {
+  scales.map(scale => Placement { x: 0, y: 0, turn: 0, scale })
+}
+
+test "a copy of a copy lies inside it, and turns with it" {
+  placements = ["0,0,0,0.5", "100,0,90,0.5"].filter_map(Placement.read)
+  origins = grow(placements, corner, 7).map(shape => shape.transform.origin)
+  expect origins[3..].map(origin => (origin.x, origin.y)).sorted_by(origin => origin)
+    == [(0.0, 0.0), (50.0, 0.0), (100.0, 0.0), (100.0, 50.0)]
+}
+
+test "the largest shape is divided first" {
+  shapes = grow(with_scales([0.2, 0.8]), corner, 8)
+  expect shapes.map(shape => shape.extent * 1000 / whole) == [1000, 200, 800, 160, 640, 128, 512]
+}
+
+test "shapes of one size are all divided or all left" {
+  (limit, count) = each((1, 1), (3, 1), (4, 4), (12, 4), (13, 13), (39, 13), (40, 40))
+  expect grow(with_scales([0.5, 0.5, 0.5]), corner, limit).size == count
+}
+
+test "rounding doesn't split shapes of one size" {
+  shapes = grow(with_scales([0.712347, 0.523459]), corner, each(20..200))
+  parents = Set.of(shapes.filter_map(shape => shape.lineage?.parent))
+  smallest_divided = parents.map(at => shapes[at].extent).min() else panic("some were divided")
+  for at, shape in shapes {
+    expect parents.has(at) or F64(shape.extent) < F64(smallest_divided) * 0.999
+  }
+}
+
+test "shrinking ends the growth, even with no real limit on shapes" {
+  expect grow(with_scales([0.5]), corner, Int.max_value()).size == 11
+  expect grow(with_scales([0.5, 0.5]), corner, Int.max_value()).size == 2047
+  expect grow(with_scales([0.000001]), corner, Int.max_value()).size == 2
+}
+
+test "a placement that barely shrinks is stopped by the limit" {
+  expect grow(with_scales([0.999999]), corner, 500).size == 500
+}
+
+test "a shape that's divided gets every placement" (first: Scale, others: List<Scale>, spare: u8) {
+  placements = with_scales([first] + others)
+  lineages = grow(placements, corner, 1 + Int(spare)).filter_map(shape => shape.lineage)
+  for _, children in lineages.group_by(lineage => lineage.parent) {
+    expect children.map(child => Int(child.placement)) == List.filled_by(placements.size, at => at)
+  }
+}
