@@ -1,0 +1,87 @@
+// Decides which copies of the outline the picture shows, and in what colors.
+import colors { Color }
+import extra/space
+import ./collage { Collage }
+import ./ornament { Shape }
+import ./placement { Transform }
+
+pub const paper = colors.rgb(251, 247, 236)
+pub const ink = colors.rgb(38, 64, 50)
+
+// One copy of the outline in the picture.
+pub data Stamp { transform: Transform, color: Color }
+
+pub data Drawing {
+  silhouette: Stamp,
+  copies: List<Stamp>,  // the collage, over the silhouette
+  washes: List<Stamp>,  // the ornament's divided shapes, which show palely behind its leaves
+  leaves: List<Stamp>,  // the ornament's undivided shapes
+}
+
+pub fn Drawing.shape_count(self) -> Int { 1 + @copies.size + @washes.size + @leaves.size }
+
+// There has to be room for the silhouette, the collage's copies and one shape of ornament.
+pub fn has_room(max_shapes: Int, copies: Size) -> Bool { max_shapes >= copies + 2 }
+
+pub fn draw(collage: Collage, max_shapes: Int) -> Drawing {
+  require collage.placements.size >= 1, has_room(max_shapes, collage.placements.size)
+
+  claim 1 + result.copies.size + result.washes.size + result.leaves.size <= max_shapes
+  claim result.copies.size == collage.placements.size
+  claim every at, placed in collage.placements {
+    identical(result.copies[at].transform, placed.transform(collage.grid.outline.foot()))
+  }
+
+  placements = collage.placements
+  foot = collage.grid.outline.foot()
+  copies = List.filled_by(placements.size, at => Stamp {
+    transform: placements[at].transform(foot),
+    color: leaf_color(placement_tone(at, placements.size)),
+  })
+
+  shapes = ornament.grow(placements, foot, max_shapes - 1 - copies.size)
+  (washes, leaves) = paint(shapes, placements.size)
+  silhouette = Stamp { transform: placement.identity, color: wash_color(1.0) }
+  Drawing { silhouette, copies, washes, leaves }
+}
+
+// Returns the washes and the leaves. A shape takes some of its tone from each placement that led
+// to it, so the collage's colors can be found again at every scale.
+fn paint(shapes: [Shape], placement_count: Size) -> (List<Stamp>, List<Stamp>) {
+  claim result.0.size + result.1.size == shapes.size
+
+  var tones = List.filled(shapes.size, 0.0), is_divided = List.filled(shapes.size, false)
+  for at, shape in shapes {
+    lineage = shape.lineage else continue
+    inherited = tones[lineage.parent]
+    pull = max(share_of_whole(shapes[lineage.parent]).powi(2), 0.3)
+    tones[at] = inherited + pull * (placement_tone(lineage.placement, placement_count) - inherited)
+    is_divided[lineage.parent] = true
+  }
+
+  var washes = List<Stamp>(), leaves = List<Stamp>()
+  for at, shape in shapes {
+    if is_divided[at] {
+      washes.push(Stamp { transform: shape.transform, color: wash_color(share_of_whole(shape)) })
+    } else {
+      leaves.push(Stamp { transform: shape.transform, color: leaf_color(tones[at]) })
+    }
+  }
+
+  (washes, leaves)
+}
+
+fn share_of_whole(shape: Shape) -> F64 { F64(shape.extent) / F64(ornament.whole) }
+
+fn placement_tone(index: Int, count: Size) -> F64 { (F64(index) + 0.5) / F64(count) }
+
+// Tones run from a deep blue-green at 0 to a mossy gold at 1.
+fn leaf_color(tone: F64) -> Color {
+  hue = space.direction_from_degrees(180.0 - 80.0 * tone) * (0.06 + 0.08 * tone)
+  colors.oklab(0.32 + 0.38 * tone, hue.x, hue.y)
+}
+
+// A smaller shape's wash is deeper.
+fn wash_color(share: F64) -> Color {
+  colors.oklab(0.86 + 0.09 * share, -0.03 + 0.025 * share, 0.05 - 0.025 * share)
+}

@@ -1,0 +1,29 @@
+import ./coverage { Grid }
+import ./outline
+import ./placement { Placement }
+
+fn draw_two_halves(max_shapes: Int) -> Drawing {
+  grid = Grid.of(outline.parse("M0 0 H1 V1 H0")) else panic("it has an area")
+  draw(Collage(grid, ["0,0,0,0.5", "50,50,0,0.5"].filter_map(Placement.read), []), max_shapes)
+}
+
+fn scales(stamps: [Stamp]) -> List<F64> { stamps.map(stamp => stamp.transform.axis.length()) }
+
+test "divided shapes are washes, and the rest are leaves of different colors" {
+  drawing = draw_two_halves(10)
+  expect scales(drawing.copies) == [0.5, 0.5]
+  expect scales(drawing.washes) == [1.0, 0.5, 0.5]
+  expect drawing.leaves.map(leaf => leaf.transform.origin.x).sorted_by(x => x)
+    == [0.0, 25.0, 50.0, 75.0]
+  expect Set.of(drawing.leaves.map(leaf => leaf.color.rgba)).size == 4
+}
+
+test "an ornament that's divided once is the collage" {
+  drawing = draw_two_halves(each(6..10))
+  expect drawing.leaves == drawing.copies and drawing.shape_count() == 6
+}
+
+test "with no room to divide, the ornament is the plain outline" {
+  drawing = draw_two_halves(each(4, 5))
+  expect drawing.washes.is_empty() and scales(drawing.leaves) == [1.0]
+}

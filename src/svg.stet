@@ -1,0 +1,126 @@
+// Writes a drawing as SVG, with the collage on the left and the ornament on the right. The outline
+// is defined once, and each of the drawing's shapes is one <use> of it.
+import colors { Color }
+import markup
+import vectors { vec2 }
+import ./drawing { Drawing, Stamp, ink, paper }
+import ./outline { Outline, frame_size }
+import ./placement { Point, Transform }
+
+// A square on the page.
+data Panel { center: Point, size: F64 }
+
+const collage_panel = Panel { center: vec2(290.0, 450.0), size: 420.0 }
+const ornament_panel = Panel { center: vec2(960.0, 450.0), size: 800.0 }
+
+pub fn write(outline: Outline, picture: Drawing) -> Text {
+  page: Html = """
+    <svg xmlns="http://www.w3.org/2000/svg" xmlns:xlink="http://www.w3.org/1999/xlink"
+      width="1400" height="900" viewBox="0 0 1400 900" stroke-linejoin="round">
+    <title>A collage, and the ornament that grows from it</title>
+    <defs><path id="outline" d="{path_text(outline)}"/></defs>
+    <rect width="1400" height="900" fill="{hex(paper)}"/>
+    {collage_group(outline, picture)}
+    {ornament_group(outline, picture)}
+    </svg>
+
+    """
+  page.xml()
+}
+
+fn collage_group(outline: Outline, picture: Drawing) -> Html {
+  """
+    <g id="collage" transform="{matrix(collage_panel.view_of(outline, picture.copies))}"
+      font-family="Georgia, serif" font-size="3" text-anchor="middle" fill="{hex(ink)}">
+    <g stroke="{hex(ink)}" stroke-width="0.3">
+    {uses_of([picture.silhouette])}<g fill-opacity="0.65">
+    {uses_of(picture.copies)}</g></g>
+    {ruler()}
+    {foot_labels(outline, picture.copies)}</g>
+    """
+}
+
+// A rim of paper round each leaf keeps it apart from those that it overlaps.
+fn ornament_group(outline: Outline, picture: Drawing) -> Html {
+  view = ornament_panel.view_of(outline, picture.washes + picture.leaves)
+  """
+    <g id="ornament" transform="{matrix(view)}">
+    <g id="washes">
+    {uses_of(picture.washes)}</g>
+    <g id="leaves" stroke="{hex(paper)}" stroke-width="4" paint-order="stroke">
+    {uses_of(picture.leaves)}</g></g>
+    """
+}
+
+// Fits the frame to the panel, along with whatever these stamps spill beyond it.
+fn Panel.view_of(self, outline: Outline, stamps: [Stamp]) -> Transform {
+  var low = vec2(0.0, 0.0), high = vec2(frame_size, frame_size)
+  corners = outline.rings.join([])
+  for stamp in stamps {
+    for corner in corners {
+      point = stamp.transform.apply(corner)
+      (low, high) = (low.min(point), high.max(point))
+    }
+  }
+
+  zoom = @size / (high - low).max_abs_component()
+  Transform { origin: @center - low.mix(high, 0.5) * zoom, axis: vec2(zoom, 0.0) }
+}
+
+fn uses_of(stamps: [Stamp]) -> Html {
+  var elements: Html = ""
+  for stamp in stamps {
+    elements.add("""
+      <use xlink:href="#outline" transform="{matrix(stamp.transform)}" fill="{hex(stamp.color)}"/>
+
+      """)
+  }
+
+  elements
+}
+
+// Rules the frame in tens, so that a position can be read off the collage.
+fn ruler() -> Html {
+  var lines = "", labels: Html = ""
+  for mark in 0..=100 by 10 {
+    lines.add("M{mark} 0V100M0 {mark}H100")
+    labels.add("<text x='{mark}' y='-2.5'>{mark}</text><text x='-4.5' y='{mark + 1}'>{mark}</text>")
+  }
+
+  "<path d='{lines}' stroke='{hex(ink)}' stroke-width='0.1' stroke-opacity='0.4'/>{labels}"
+}
+
+// Numbers each copy at its foot.
+fn foot_labels(outline: Outline, copies: [Stamp]) -> Html {
+  var labels: Html = ""
+  for at, stamp in copies {
+    foot = stamp.transform.apply(outline.foot())
+    labels.add("""
+      <g transform="translate({point_text(foot)})"><circle r="2.2"/>
+      <text y="1" fill="{hex(paper)}">{at + 1}</text></g>
+
+      """)
+  }
+
+  labels
+}
+
+fn path_text(outline: Outline) -> Text {
+  outline.rings.map(ring => "M{ring.map(point_text).join(" ")}Z").join("")
+}
+
+fn point_text(point: Point) -> Text { "{number(point.x, 3)},{number(point.y, 3)}" }
+
+fn matrix(transform: Transform) -> Text {
+  axis = transform.axis
+  linear = [axis.x, axis.y, -axis.y, axis.x].map(entry => number(entry, 6)).join(",")
+  "matrix({linear},{point_text(transform.origin)})"
+}
+
+fn number(value: F64, places: Int) -> Text {
+  text = value.to_fixed(places).without_trailing_zeros()
+  if text == "-0" { "0" } else { text }
+}
+
+// A Color prints with its alpha, which some drawing programs can't read.
+fn hex(color: Color) -> Text { "#{(color.rgba >> 8).hex(6)}" }
