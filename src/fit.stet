@@ -26,7 +26,7 @@ pub spec fn Request.is_met_by(self, collage: Collage) -> Bool {
 
 pub fn best_collage(grid: Grid, request: Request) -> Collage {
   from grid
-  claim request.is_met_by(result)
+  claim request.is_met_by(result) and identical(result.grid, grid)
 
   proposer = Proposer(grid, request.max_scale)
   peaks = parallel.filled_by(climbs, number => climb(grid, request, proposer, number))
@@ -36,7 +36,7 @@ pub fn best_collage(grid: Grid, request: Request) -> Collage {
 fn climb(grid: Grid, request: Request, proposer: Proposer, number: Int) -> Collage {
   from grid
   proved require proposer.max_scale == request.max_scale
-  claim request.is_met_by(result)
+  claim request.is_met_by(result) and identical(result.grid, grid)
 
   var rng = random.stream(request.seed, number)
   free_count = request.copies - request.fixed.size

@@ -1,7 +1,6 @@
 // The artist's outline, flattened to polygons and fitted to the frame. The frame is the square in
 // which every position is measured, whatever units the outline was drawn in.
 import html
-import system
 import vectors { vec2 }
 import ./curves { Curve }
 import ./path_data
@@ -15,7 +14,7 @@ const tolerance = 0.0002
 // Each ring is a closed polygon. They're filled by the nonzero rule, as SVG's are by default.
 pub type Outline { pub readonly rings: List<List<Point>> }
 
-pub table Problem | message: Str {
+pub table Problem | message: LogLine {
   empty           | "the outline is empty"
   out_of_range    | "the outline's numbers are too large or too small to work with"
   not_one_path    | "an SVG file has to have just one <path> or <polygon>, so combine yours into one"
@@ -23,7 +22,7 @@ pub table Problem | message: Str {
 }
 
 pub Problem is Shown {
-  fn text(self) -> LogLine { system.unquoted_line(@message) }
+  fn text(self) -> LogLine { @message }
 }
 
 // Reads path data, a list of points, or an SVG file that holds one of those.
