@@ -9,8 +9,10 @@ import ./proposals { Proposer }
 // A climb never goes downhill, so it can get stuck. It takes many to find a good peak.
 const climbs = 24
 
+pub type Copies = Int where 1 <= it <= 1 << 56  // This is a Size, without 0.
+
 pub data Request {
-  copies: Size,
+  copies: Copies,
   fixed: List<Placement>,
   max_scale: Scale,  // This only limits the free copies.
   rounds: Size,      // In each round, a climb tries one adjustment of each free copy.
@@ -28,7 +30,7 @@ pub fn best_collage(grid: Grid, request: Request) -> Collage {
   from grid
   claim request.is_met_by(result) and identical(result.grid, grid)
 
-  proposer = Proposer(grid, request.max_scale)
+  proposer = Proposer(grid, request.copies, request.max_scale)
   peaks = parallel.filled_by(climbs, number => climb(grid, request, proposer, number))
   peaks.max_by(peak => peak.score()) else panic("there's at least one climb")
 }
@@ -54,7 +56,7 @@ fn climb(grid: Grid, request: Request, proposer: Proposer, number: Int) -> Colla
       invariant request.is_met_by(collage)
 
       proposed = if rng.chance(0.1) {
-        proposer.anywhere(request.copies, edit rng)
+        proposer.afresh(edit rng)
       } else {
         proposer.near(collage.placements[index], edit rng)
       }

@@ -47,3 +47,15 @@ test "the seed decides the result" {
   expect best_collage(grid, quick).placements == first
   expect best_collage(grid, Request { ..quick, seed: 2 }).placements != first
 }
+
+// Three copies cover this outline well, and the other two once ended up as specks outside it.
+test "spare copies stay visible, and each helps the score" {
+  sail =
+    "M60 200H58.5V172Q26 184-8 150C16 96 44 36 104 0C100 50 112 104 128 158Q92 186 61.5 172V200"
+  grid = Grid.of(outline.parse(sail)) else panic("it has an area")
+  found = best_collage(grid, Request { ..quick, copies: 5, max_scale: 0.7, rounds: 100 })
+  for spare in found.placements {
+    others = found.placements.filter(placed => placed != spare)
+    expect spare.scale >= 0.149 and Collage(grid, others, []).score() < found.score()
+  }
+}

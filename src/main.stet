@@ -6,12 +6,10 @@ import system
 import ./collage { Collage }
 import ./coverage { Grid }
 import ./drawing { Drawing }
-import ./fit
+import ./fit { Copies }
 import ./outline
 import ./placement { Placement, Scale }
 import ./svg
-
-type Copies = Int where 1 <= it <= 1 << 56  // This is a Size, without 0.
 
 // Fits shrunken copies of an outline back inside it, and grows them into an SVG ornament.
 data Options {

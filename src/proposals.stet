@@ -6,25 +6,27 @@ import extra/space
 import ./coverage { Grid }
 import ./placement { Number, Placement, Point, Scale }
 
-// A copy much smaller than this covers no cells, so the score couldn't guide it back.
-const smallest_scale: Scale = 0.02
-
 pub type Proposer {
   pub readonly max_scale: Scale,
+  min_scale: F64,
   cells: List<Point>,
   foot: Point,
   centroid: Point,
   tip: Point,  // The farthest cell from the foot.
 }
 
-pub fn Proposer.new(grid: Grid, max_scale: Scale) -> Proposer {
+pub fn Proposer.new(grid: Grid, copies: Size, max_scale: Scale) -> Proposer {
   cells = grid.cell_centers()
   foot = grid.outline.foot()
   var sum = vec2(0.0, 0.0)
   for cell in cells { sum += cell }
 
   tip = cells.max_by(cell => (cell - foot).length()) else panic("a grid has at least one cell")
-  Proposer { max_scale, foot, centroid: sum / F64(cells.size), tip, cells }
+
+  // A crowded copy would otherwise shrink to a speck, which the score can't see or steer. The floor
+  // is a third of the scale at which equal copies would have the silhouette's area.
+  min_scale = 1.0 / (3.0 * F64(copies).sqrt())
+  Proposer { max_scale, min_scale, foot, centroid: sum / F64(cells.size), tip, cells }
 }
 
 // Lays copies out as a fern does. The first carries on to the tip, and the others branch off the
@@ -43,18 +45,25 @@ pub fn Proposer.frond(self, copies: Size, edit rng: Rng) -> List<Placement> {
   })
 }
 
+// Drops copies at random, with sizes that would about share out the silhouette.
 pub fn Proposer.scatter(self, copies: Size, edit rng: Rng) -> List<Placement> {
   claim result.size == copies and result.all(placed => placed.scale <= @max_scale)
 
-  List.filled_by(copies, _ => @anywhere(copies, edit rng))
+  List.filled_by(copies, _ => @anywhere(uniform(edit rng, 0.4, 1.1) / F64(copies).sqrt(), edit rng))
 }
 
-// Drops one of `copies` copies anywhere on the silhouette, pointing roughly away from the foot.
-pub fn Proposer.anywhere(self, copies: Size, edit rng: Rng) -> Placement {
+// Starts a copy afresh. It may be of any size, since a copy that has been crowded out of the
+// silhouette can only get back in by fitting a small gap.
+pub fn Proposer.afresh(self, edit rng: Rng) -> Placement {
+  @anywhere(uniform(edit rng, @min_scale.ln(), F64(@max_scale).ln()).exp(), edit rng)
+}
+
+// Drops a copy anywhere on the silhouette, pointing roughly away from the foot.
+fn Proposer.anywhere(self, scale: F64, edit rng: Rng) -> Placement {
   center = rng.choice(@cells) else panic("a grid has at least one cell")
   outward = space.signed_angle_between(@centroid - @foot, center - @foot).to_degrees()
   turn = outward + 40.0 * rng.normal()
-  @centered(center, turn, uniform(edit rng, 0.4, 1.1) / F64(copies).sqrt())
+  @centered(center, turn, scale)
 }
 
 // Moves, turns and scales a copy by anything from a hair to a leap.
@@ -69,8 +78,10 @@ pub fn Proposer.near(self, placed: Placement, edit rng: Rng) -> Placement {
 // Places a copy by its centroid, since turning about that disturbs the fewest cells.
 fn Proposer.centered(self, center: Point, turn: F64, scale: F64) -> Placement {
   to_foot = (@foot - @centroid).rotate(space.direction_from_degrees(turn))
-  @rounded(center + to_foot * min(scale, F64(@max_scale)), turn, scale)
+  @rounded(center + to_foot * @allowed(scale), turn, scale)
 }
+
+fn Proposer.allowed(self, scale: F64) -> F64 { min(max(scale, @min_scale), F64(@max_scale)) }
 
 // Rounds a guess to numbers that are easy to type, and holds its scale to the allowed range.
 fn Proposer.rounded(self, position: Point, turn: F64, scale: F64) -> Placement {
@@ -80,7 +91,7 @@ fn Proposer.rounded(self, position: Point, turn: F64, scale: F64) -> Placement {
     x: to_places(position.x, 1),
     y: to_places(position.y, 1),
     turn: to_places(turn - 360.0 * (turn / 360.0).round(), 1),
-    scale: min(max(to_places(scale, 3), smallest_scale), @max_scale),
+    scale: min(max(to_places(@allowed(scale), 3), 0.001), @max_scale),
   }
 }
 
