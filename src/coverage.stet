@@ -16,13 +16,13 @@ pub data Coverage {
 pub fn Coverage.score(self) -> Int { @covered - @spill - @overlap }
 
 // What one copy lies on: which cells of the silhouette, and how many others.
-pub type Footprint { inside: BitSet, spill: Int }
+pub type Footprint { inside: BitSet, inside_count: Size, spill: Int }
 
 pub fn count(footprints: [Footprint]) -> Coverage {
   var reached = BitSet.new(), layers = 0, spill = 0
   for footprint in footprints {
     reached.add_all(footprint.inside)
-    layers += footprint.inside.count()
+    layers += footprint.inside_count
     spill += footprint.spill
   }
 
@@ -54,8 +54,9 @@ pub fn Grid.footprint(self, placed: Placement) -> Footprint {
   spans = spans_of(@outline, placed.transform(@outline.foot()))
   var inside = cells_in_frame(spans)
   inside.retain_all(@silhouette)
-  spill = spans.sum(span => span.end - span.start) - inside.count()
-  Footprint { inside, spill }
+  inside_count = inside.count()
+  spill = spans.sum(span => span.end - span.start) - inside_count
+  Footprint { inside, inside_count, spill }
 }
 
 // The cells of one row, from the column `start` up to but not including `end`.
