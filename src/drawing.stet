@@ -7,6 +7,7 @@ import ./placement { Transform }
 
 pub const paper = colors.rgb(251, 247, 236)
 pub const ink = colors.rgb(38, 64, 50)
+pub const wash_edge = colors.rgb(140, 150, 96)
 
 // One copy of the outline in the picture.
 pub data Stamp { transform: Transform, color: Color }

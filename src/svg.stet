@@ -3,7 +3,7 @@
 import colors { Color }
 import markup
 import vectors { vec2 }
-import ./drawing { Drawing, Stamp, ink, paper }
+import ./drawing { Drawing, Stamp, ink, paper, wash_edge }
 import ./outline { Outline, frame_size }
 import ./placement { Point, Transform }
 
@@ -45,7 +45,7 @@ fn ornament_group(outline: Outline, picture: Drawing) -> Html {
   view = ornament_panel.view_of(outline, picture.washes + picture.leaves)
   """
     <g id="ornament" transform="{matrix(view)}">
-    <g id="washes">
+    <g id="washes" stroke="{hex(wash_edge)}" stroke-width="0.2">
     {uses_of(picture.washes)}</g>
     <g id="leaves" stroke="{hex(paper)}" stroke-width="4" paint-order="stroke">
     {uses_of(picture.leaves)}</g></g>
