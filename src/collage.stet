@@ -16,6 +16,12 @@ pub type Collage {
   claim @footprints == @placements.map(placed => @grid.footprint(placed))
   claim @coverage == coverage.count(@footprints)
 
+  // Nothing moves a fixed copy, and nothing moves another without raising the score.
+  claim every method { @fixed() == (old self).fixed() }
+  claim every method {
+    @placements == old @placements or @score() > (old self).score()
+  }
+
 pub fn Collage.new(grid: Grid, fixed: [Placement], free: [Placement]) -> Collage {
   from grid
   claim result.placements == fixed + free and result.fixed() == fixed
@@ -34,7 +40,7 @@ pub fn Collage.score(self) -> Int { @coverage.score() }
 pub fn Collage.adjust(edit self, index: Int, proposed: Placement) -> ignorable Bool {
   proved require @fixed_count <= index < @placements.size
 
-  claim @fixed() == (old self).fixed() and @placements.size == old @placements.size
+  claim @placements.size == old @placements.size
   claim if result { @score() > (old self).score() } else { identical(self, old self) }
   claim every at in 0..@placements.size {
     @placements[at] == if result and at == index { proposed } else { (old @placements)[at] }
