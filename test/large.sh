@@ -1,0 +1,38 @@
+#!/bin/sh
+# Runs the built program, $PROGRAM, on large inputs of each kind.
+set -eu
+
+# Runs it with a limit on shapes, and checks that the file has between `least` and that many.
+expect_shapes() {
+  least=$1
+  limit=$2
+  shift 2
+  "$PROGRAM" "$@" --shapes "$limit" -o out.svg 2> err || { cat err; exit 1; }
+  drawn=$(grep -c '<use ' out.svg)
+  if [ "$drawn" -lt "$least" ] || [ "$drawn" -gt "$limit" ]; then
+    echo "$*: expected $least to $limit shapes, but got $drawn"
+    exit 1
+  fi
+  grep -qx "$drawn shapes drawn" err
+}
+
+echo 'M50 200 C-20 160 10 60 50 0 C90 60 120 160 50 200 Z' > leaf
+expect_shapes 490000 500000 leaf
+expect_shapes 4500 5000 leaf --copies 200 --rounds 100
+
+# Shrinking alone ends this one. It has 11 generations, and the collage's 4 shapes.
+expect_shapes 88577 9223372036854775807 leaf --copies 3 \
+  --fix 50,50,0,0.5 --fix 50,100,-30,0.5 --fix 50,100,30,0.5
+grep -qx '88577 shapes drawn' err
+
+expect_shapes 1190 1200 leaf --fix 9e12,-9e12,9e12,0.999999
+
+# A traced outline, with 20,000 points.
+awk 'BEGIN {
+  for (i = 0; i < 20000; i++) {
+    angle = i * 6.2831853 / 20000
+    radius = 100 + 20 * cos(5 * angle)
+    print radius * sin(angle), radius * cos(angle)
+  }
+}' > traced
+expect_shapes 1100 1200 traced --rounds 100
