@@ -15,3 +15,26 @@
 5. The collage has just as many copies as I asked for.
 6. The ornament is grown from the very placements that the collage shows.
 7. My outline's file is never overwritten.
+
+## Other rules that a user would notice
+- The outline is centered in a frame that's 100 wide, and its longer side fills it. y runs down.
+- Every subpath is closed, and filled by the nonzero rule whatever the file's `fill-rule` says. So a
+  hole has to run the other way round.
+- In path data, `#` begins a comment.
+- An SVG's other elements, such as circles and images, are ignored. A file with several paths is
+  refused, and so is a path under any transform but `translate`.
+- An outline that's too thin to hold a cell's center is refused, and so is one with numbers beyond
+  1e150 or a size under 1e-150.
+- The grid has 160 by 160 cells on the frame, and goes on beyond it. Spill counts once for each copy
+  on a cell, and overlap once for each copy after the first.
+- A placement with more than 6 decimal places is refused, and never rounded.
+- Copies are never mirrored or stretched.
+- A free copy's scale is at least 1 / (3 × √copies), to 3 places, unless `--max-scale` is lower.
+- The search climbs from 24 first guesses, and the best result wins.
+- `--shapes` has to be at least 2 more than `--copies`, for the silhouette and one shape of ornament.
+- The largest shape is divided first, and gets every placement. Shapes of one size are all divided or
+  all left, so the picture may have far fewer shapes than it's allowed.
+- A shape under a thousandth of the outline's size isn't divided.
+- Each half of the picture zooms out to show whatever spills beyond the frame.
+- The exit code is 2 for a wrong option or outline, and 1 if the picture can't be written. Only
+  memory limits `--copies` and `--shapes`, and running out of it gives 102.
