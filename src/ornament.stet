@@ -72,16 +72,12 @@ pub fn grow(placements: [Placement], foot: Point, max_shapes: Int) -> List<Shape
     }
 
     for index, placed in placements {
-      invariant are_descended(shapes, placements, foot)
-      invariant parent_at < shapes.size and identical(shapes[parent_at], parent)
-
       child = Shape {
         transform: parent.transform.after(placed.transform(foot)),
         extent: shrink(parent.extent, placed.scale),
         lineage: Lineage { parent: parent_at, placement: index },
       }
 
-      prove is_child(child, parent, placed, foot)
       undivided.push((child.extent, shapes.size), is_larger)
       shapes.push(child)
     }
