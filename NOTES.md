@@ -3,7 +3,7 @@
 ## Open questions about the spec
 - Does "the drawing" mean the ornament, or the whole picture? We take the stricter reading: the
   silhouette and the copies in the collage count toward the number of shapes too. The paper, the
-  ruler and the lettering don't.
+  ruler and the numbered dots don't, since a shape is a copy of the outline.
 - The spec gives no formula for the score. Ours is the cells covered, less the cells of spill, less
   the cells of overlap.
 

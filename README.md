@@ -21,7 +21,7 @@ points, in any units. Its first point is its *foot*, so start drawing at the bot
 | `-o`, `--out PATH` | | Where to save the picture. Without it, the picture is printed. |
 | `-n`, `--copies N` | 5 | How many copies the collage has, with the fixed ones. |
 | `--fix X,Y,TURN,SCALE` | | A copy that never moves. Repeat it for more. |
-| `--shapes N` | 1200 | The most shapes in the whole picture. More shapes give smaller leaves. |
+| `--shapes N` | 1200 | The most copies of the outline in the whole picture. More give smaller leaves. |
 | `--max-scale N` | 0.7 | The largest that a copy may be, unless it's fixed. |
 | `--rounds N` | 1500 | How many times to try adjusting each copy. |
 | `--seed N` | 1 | Another seed gives another fit. The same seed gives the same picture. |
@@ -46,8 +46,8 @@ minute. A million shapes take 2 seconds and 300 MB of memory.
 
 ## What's proved, and what isn't
 Proved for every input:
-- Each shape of the ornament but the first is smaller than the one it came from, and is made from
-  that one by one of the placements. The growth always ends.
+- Each shape of the ornament but the first has a smaller recorded size than the one it came from,
+  and is made from that one by one of the placements. The growth always ends.
 - The collage has just as many copies as you asked for, and each fixed one has exactly the numbers
   that you gave. No other copy is larger than `--max-scale`.
 - An adjustment is kept only if it raises the score, and otherwise changes nothing. That score is
@@ -57,7 +57,8 @@ Proved for every input:
 Checked when the command starts: every scale is above 0 and below 1, and `--out` isn't the outline.
 
 Only tested:
-- Reading outlines and placements, and the geometry of moving, turning and scaling.
+- Reading outlines and placements, and the geometry of moving, turning and scaling, such as that a
+  shape is drawn at its recorded size.
 - That the grid's cells are counted rightly, against a model that visits every cell.
 - That the search finds a good fit. It needn't be the best one.
 - That the ornament in the picture is the one that grows from the collage beside it.

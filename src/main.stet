@@ -36,6 +36,10 @@ fn design(grid: Grid, options: Options) -> (Collage, Drawing) {
   from grid
   claim result.1.shape_count() <= options.shapes
   claim result.1.copies.size == options.copies
+  claim every at in options.fixed.size..options.copies {
+    result.0.placements[at].scale <= options.max_scale
+  }
+
   claim every at, fixed in options.fixed {
     result.0.placements[at] == fixed
       and identical(result.1.copies[at].transform, fixed.transform(grid.outline.foot()))

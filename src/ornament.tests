@@ -18,6 +18,13 @@ test "the largest shape is divided first" {
   expect shapes.map(shape => shape.extent * 1000 / whole) == [1000, 200, 800, 160, 640, 128, 512]
 }
 
+test "a shape is drawn at the size that's recorded for it" {
+  placements = ["3,4,17,0.81", "60,20,-115,0.37"].filter_map(Placement.read)
+  for shape in grow(placements, vec2(50.0, 100.0), 300) {
+    expect (shape.transform.axis.length() - F64(shape.extent) / F64(whole)).abs() < 1e-9
+  }
+}
+
 test "shapes of one size are all divided or all left" {
   (limit, count) = each((1, 1), (3, 1), (4, 4), (12, 4), (13, 13), (39, 13), (40, 40))
   expect grow(with_scales([0.5, 0.5, 0.5]), corner, limit).size == count
