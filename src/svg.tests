@@ -1,4 +1,5 @@
 import ./placement { Placement }
+import ./svg_reader { Label, Page, is_near, read_page }
 
 expect hex(colors.rgb(0, 15, 255)) == "#000fff"
 expect [100.0, 0.25, -0.0001].map(value => number(value, 3)) == ["100", "0.25", "0"]
@@ -32,4 +33,51 @@ test "each shape is written once, back to front" {
     .filter_map(line => line.strip_prefix(`<use xlink:href="#outline" transform="matrix(`))
   expect shapes.map(shape => shape.cut(',').0) == ["0.9", "0.8", "0.7", "0.6", "0.5"]
   expect page.count("<use") == 5
+}
+
+// Writes a picture that has these stamps in both halves, and reads it back.
+fn page_of(sketch: Outline, stamps: [Stamp]) -> Page {
+  silhouette = Stamp { transform: placement.identity, color: ink }
+  picture = Drawing { silhouette, copies: stamps, washes: [silhouette], leaves: stamps }
+  read_page(write(sketch, picture))
+}
+
+test "every ring is written in its own direction, so that a hole stays a hole" {
+  sketch = outline.parse("M0 0 H7 V9 H0 M1 1 V3 Q4 4 3 1 M8 2 L11 3 L9 7")
+  rings = page_of(sketch, []).rings
+  expect rings.size == 3 and rings.map(ring => ring.size) == sketch.rings.map(ring => ring.size)
+  corners = sketch.rings.join([])
+  for at, written in rings.join([]) { expect is_near(written, corners[at]) }
+}
+
+test "each copy's number is on a dot at its foot" {
+  expect page_of(triangle(), [stamp("20,30,90,0.5"), stamp("71.5,-8,-33,0.2")]).dots == [
+    Label { text: "1", position: vec2(20.0, 30.0) },
+    Label { text: "2", position: vec2(71.5, -8.0) },
+  ]
+}
+
+test "the ruler's numbers are above and beside the positions that they name" {
+  marks = page_of(triangle(), []).ruler_marks
+  expect marks.size == 22
+  for value in 0..=100 by 10 {
+    expect marks.filter(mark => mark.text == "{value}").map(mark => mark.position) is [top, side]
+      and top.x == F64(value)
+      and top.y < 0.0
+      and side.x < 0.0
+      and (side.y - F64(value)).abs() <= 1.0
+  }
+}
+
+test "the halves stay side by side on the paper, wherever a copy spills" {
+  spilling = stamp("{each(-300, 50, 400)},{each(-300, 90, 400)},30,0.9")
+  page = page_of(triangle(), [spilling])
+  left = corners_on_paper(page, 0, page.collage)
+  right = corners_on_paper(page, 1, page.washes + page.leaves)
+  expect (left + right).all(corner => 0.0 < corner.x < 1400.0 and 0.0 < corner.y < 900.0)
+  expect left.all(corner => right.all(other => corner.x < other.x))
+}
+
+fn corners_on_paper(page: Page, half: Size, shapes: [svg_reader.Matrix]) -> List<Point> {
+  shapes.flat_map(shape => page.rings[0].map(corner => page.views[half].apply(shape.apply(corner))))
 }

@@ -1,0 +1,122 @@
+// Reads a picture back as a viewer would, and calls none of the code that wrote it.
+import html
+import vectors { vec2 }
+import ./placement { Point }
+
+// An SVG transform. Unlike a Transform, it could mirror or stretch.
+pub data Matrix { x_axis: Point, y_axis: Point, origin: Point }
+
+const unmoved = Matrix { x_axis: vec2(1.0, 0.0), y_axis: vec2(0.0, 1.0), origin: vec2(0.0, 0.0) }
+
+pub fn Matrix.apply(self, point: Point) -> Point { @origin + @x_axis * point.x + @y_axis * point.y }
+
+fn Matrix.after(self, inner: Matrix) -> Matrix {
+  Matrix {
+    x_axis: @apply(inner.x_axis) - @origin,
+    y_axis: @apply(inner.y_axis) - @origin,
+    origin: @apply(inner.origin),
+  }
+}
+
+pub data Label { text: Text, position: Point }
+
+// Positions are in the frame of their own half, which that half's view takes to the page.
+pub data Page {
+  rings: List<List<Point>> = [],
+  views: List<Matrix> = [],
+  collage: List<Matrix> = [],  // the silhouette, and then the copies
+  washes: List<Matrix> = [],
+  leaves: List<Matrix> = [],
+  dots: List<Label> = [],
+  ruler_marks: List<Label> = [],
+}
+
+// An open element, with the id of the nearest group that has one.
+data Scope { group: Text, matrix: Matrix }
+
+pub fn read_page(svg: Str) -> Page {
+  var page = Page {}, scopes: List<Scope> = [Scope { group: "", matrix: unmoved }]
+  var dot: Point? = none
+  for token in html.tokens(svg) {
+    outer = scopes[scopes.size - 1]
+    match token {
+      :start(tag) => {
+        var matrix = outer.matrix.after(matrix_of(tag))
+        if tag.get("id") is some("collage" | "ornament") {
+          page.views.push(replace(edit matrix, unmoved))
+        }
+
+        scope = Scope { group: tag.get("id") else outer.group, matrix }
+        if tag.name == "path" and scope.group == "outline" { page.rings = rings_of(tag, matrix) }
+        if tag.name == "use" { page.add_use(tag, scope) }
+        if tag.name == "circle" { dot = matrix.apply(offset_of(tag, "cx", "cy")) }
+        if not tag.is_self_closing { scopes.push(scope) }
+      }
+      :end(_) => _ = scopes.pop()
+      :text(text) if text.to_int() is not none => {
+        if dot.take() is some(center) {
+          expect (outer.matrix.origin - center).length() < 2.0  // A number is on its dot.
+          page.dots.push(Label { text, position: center })
+        } else {
+          page.ruler_marks.push(Label { text, position: outer.matrix.origin })
+        }
+
+        expect outer.group == "collage"
+      }
+      :text(_) | :comment(_) => {}
+    }
+  }
+
+  expect scopes.size == 1
+  page
+}
+
+fn Page.add_use(edit self, tag: html.Tag, scope: Scope) {
+  expect tag.get("xlink:href") == "#outline"
+  match scope.group {
+    "collage" => @collage.push(scope.matrix)
+    "washes" => @washes.push(scope.matrix)
+    "leaves" => @leaves.push(scope.matrix)
+    else => panic("every shape is in one of those groups")
+  }
+}
+
+// Returns an element's transform, along with the move that its x and y give.
+fn matrix_of(tag: html.Tag) -> Matrix {
+  moved = Matrix { ..unmoved, origin: offset_of(tag, "x", "y") }
+  transform = tag.get("transform") else return moved
+  (name, some(arguments)) = transform.trim_suffix(")").cut('(') else panic("it has arguments")
+  matrix = match numbers(arguments) {
+    [x, y] if name == "translate" => Matrix { ..unmoved, origin: vec2(x, y) }
+    [a, b, c, d, x, y] if name == "matrix" => {
+      Matrix { x_axis: vec2(a, b), y_axis: vec2(c, d), origin: vec2(x, y) }
+    }
+    else => panic("the picture has no other kind of transform")
+  }
+
+  matrix.after(moved)
+}
+
+fn offset_of(tag: html.Tag, x: Str, y: Str) -> Point {
+  point_of("{tag.get(x) else "0"},{tag.get(y) else "0"}")
+}
+
+fn rings_of(path: html.Tag, matrix: Matrix) -> List<List<Point>> {
+  subpaths = path.get("d")?.strip_prefix("M") else panic("a path begins with a move")
+  subpaths.split('M').map(subpath => {
+    corners = subpath.strip_suffix("Z") else panic("each ring is closed")
+    corners.words().map(corner => matrix.apply(point_of(corner)))
+  })
+}
+
+fn point_of(text: Str) -> Point {
+  [x, y] = numbers(text) else panic("a point has two numbers")
+  vec2(x, y)
+}
+
+fn numbers(text: Str) -> List<F64> {
+  text.split(',').map(part => part.to_float() else panic("it's a number"))
+}
+
+// The file's positions have three decimal places.
+pub fn is_near(a: Point, b: Point) -> Bool { (a - b).length() < 0.002 }
