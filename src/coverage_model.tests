@@ -2,20 +2,19 @@
 // none of the geometry that it checks.
 import vectors { vec2 }
 import ./coverage { Coverage }
-import ./outline { Outline }
 import ./placement { Placement, Point }
 
 const cells_across = 160
 
 // Looks at the frame, and `margin` cells beyond each of its sides.
-pub fn count(outline: Outline, placements: [Placement], margin: Int) -> Coverage {
+pub fn count(rings: [List<Point>], placements: [Placement], margin: Int) -> Coverage {
   var total = Coverage { covered: 0, spill: 0, overlap: 0 }
   for row in -margin..cells_across + margin {
     for column in -margin..cells_across + margin {
       center = (vec2(F64(column), F64(row)) + 0.5) * 100.0 / F64(cells_across)
-      layers = placements.count(placed => holds(outline, undo(placed, outline.rings[0][0], center)))
+      layers = placements.count(placed => holds(rings, undo(placed, rings[0][0], center)))
       if layers == 0 { continue }
-      if holds(outline, center) {
+      if holds(rings, center) {
         total.covered += 1
         total.overlap += layers - 1
       } else {
@@ -35,9 +34,9 @@ fn undo(placed: Placement, foot: Point, point: Point) -> Point {
   foot + vec2(away.x * cos + away.y * sin, away.y * cos - away.x * sin)
 }
 
-fn holds(outline: Outline, point: Point) -> Bool {
+fn holds(rings: [List<Point>], point: Point) -> Bool {
   var winding = 0
-  for ring in outline.rings {
+  for ring in rings {
     for at, from in ring {
       to = ring[(at + 1) % ring.size]
       side = (to - from).cross(point - from)

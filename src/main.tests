@@ -1,13 +1,34 @@
 // These tests run the real main on a simulated machine.
+import vectors { vec2 }
 import server/scenarios { CommandResult, check_all_or_nothing, read_file, run_command }
+import ./coverage_model
+import ./ornament_model { Route }
+import ./placement { Point }
+import ./svg_reader { Label, Matrix, is_near, read_page }
 
 const square = "M0 0 H1 V1 H0"
+
+// This has a hole and an island, has no symmetry, and has its foot far from 0,0. It fills the frame
+// as it is, so the picture should have these very numbers.
+const holed_leaf = "M47 100 10 41 58 0 78 53Z M41 37 49 66 61 33Z M83 71 90 92 72 88Z"
+
+const holed_leaf_rings: List<List<Point>> = [
+  [vec2(47.0, 100.0), vec2(10.0, 41.0), vec2(58.0, 0.0), vec2(78.0, 53.0)],
+  [vec2(41.0, 37.0), vec2(49.0, 66.0), vec2(61.0, 33.0)],
+  [vec2(83.0, 71.0), vec2(90.0, 92.0), vec2(72.0, 88.0)],
+]
 
 fn with_tool(scene: fn()) {
   scenarios.run(
     main,
     autostart: false,
-    files: [("square", square), ("line", "0,0 9,9"), ("broken", "M0 0 L1"), ("blank", "")],
+    files: [
+      ("square", square),
+      ("line", "0,0 9,9"),
+      ("broken", "M0 0 L1"),
+      ("blank", ""),
+      ("leaf", holed_leaf),
+    ],
     scene,
   )
 }
@@ -51,6 +72,68 @@ test "fixing the reported placements gives the same picture with any seed" with 
     first = run_command("square -n 3 --rounds 3 --shapes 50")
     fixes = first.stderr.lines()[..3].map(line => "--fix={line.cut_last(' ').1 else ""}").join(" ")
     expect run_command("square -n 3 --seed 9 --shapes 50 {fixes}").stdout == first.stdout
+  })
+}
+
+// Whether each route's shape is drawn, just as often as there are routes to it, and no other is.
+fn are_drawn(routes: [Route], drawn: [Matrix]) -> Bool {
+  corners = holed_leaf_rings[0]
+  var unmatched = copy drawn
+  for route in routes {
+    places = corners.map(corner => (corner, ornament_model.follow(route, corners[0], corner)))
+    at = unmatched.find_where(shape => places.all(((from, to)) => is_near(shape.apply(from), to)))
+    unmatched.remove(at else return false)
+  }
+
+  unmatched.is_empty()
+}
+
+// Runs the command on the holed leaf, and holds all of its picture to the placements in its report.
+fn run_and_check_picture(options: Str, max_shapes: Int) -> (List<Placement>, Text) {
+  run = run_command("leaf {options} --rounds 3 --shapes {max_shapes}")
+  expect run.exit_code == 0
+  placements = run.stderr.words().filter_map(Placement.read)
+  page = read_page(run.stdout)
+  expect page.rings == holed_leaf_rings
+  expect page.collage.size == 1 + placements.size and page.dots.size == placements.size
+  expect are_drawn([[]], page.collage[..1])
+  for at, placed in placements {
+    expect are_drawn([[placed]], [page.collage[at + 1]])
+    expect page.dots[at] == Label { text: "{at + 1}", position: vec2(F64(placed.x), F64(placed.y)) }
+  }
+
+  model = ornament_model.grow(placements, max_shapes - page.collage.size)
+  expect are_drawn(model.washes, page.washes)
+  expect are_drawn(model.leaves, page.leaves)
+  (placements, run.stderr)
+}
+
+test "the picture shows the very outline and placements that were scored" with scenarios {
+  seed = each(1..4)
+  with_tool(() => {
+    (placements, stderr) =
+      run_and_check_picture("-n 3 --fix 48,71,4,0.7 --seed {seed}", max_shapes: 90)
+    counted = coverage_model.count(holed_leaf_rings, placements, margin: 80)
+    expect stderr.contains(
+      "score {counted.covered - counted.spill - counted.overlap}: {counted.covered} of "
+    )
+    expect stderr.contains("less {counted.spill} of spill and {counted.overlap} of overlap")
+  })
+}
+
+// With so few scales, shapes often tie for the largest.
+type Tenths = Int where 1 <= it <= 9
+type Fixes = List<(i8, i8, i16, Tenths)> where 1 <= it.size <= 4
+
+test "any fixed placements grow into the model's ornament" (fixes: Fixes, spare: u8)
+    with scenarios {
+  fixed = fixes.map(((x, y, turn, tenths)) => {
+    Placement.read("{x},{y},{turn},0.{tenths}") else panic("it's valid")
+  })
+
+  options = "-n {fixed.size} " + fixed.map(placed => "--fix={placed}").join(" ")
+  with_tool(() => {
+    expect run_and_check_picture(options, fixed.size + 2 + Int(spare)).0 == fixed
   })
 }
 
