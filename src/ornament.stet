@@ -61,12 +61,11 @@ pub fn grow(placements: [Placement], foot: Point, max_shapes: Int) -> List<Shape
     invariant are_descended(shapes, placements, foot)
 
     parent = shapes[parent_at]
-    if parent.extent < finest { break }
     if extent < batch_extent - rounding_slack {
       (batch_extent, batch_start) = (extent, shapes.size)
     }
 
-    if placements.size > max_shapes - shapes.size {
+    if extent < finest or placements.size > max_shapes - shapes.size {
       shapes.truncate(batch_start)
       break
     }

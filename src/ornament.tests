@@ -39,6 +39,18 @@ test "rounding doesn't split shapes of one size" {
   }
 }
 
+// 0.625^9 × 0.64^6 is exactly a thousandth, and some orders of those scales round to just below it.
+test "nor does it split them at the smallest size that's divided" {
+  shapes = grow(with_scales([0.625, 0.64]), corner, Int.max_value())
+  parents = Set.of(shapes.filter_map(shape => shape.lineage?.parent))
+  var fates = Set<Bool>()
+  for at, shape in shapes {
+    if (shape.transform.axis.length() - 0.001).abs() < 1e-15 { fates.add(parents.has(at)) }
+  }
+
+  expect fates.size == 1
+}
+
 test "shrinking ends the growth, even with no real limit on shapes" {
   expect grow(with_scales([0.5]), corner, Int.max_value()).size == 11
   expect grow(with_scales([0.5, 0.5]), corner, Int.max_value()).size == 2047
