@@ -1,6 +1,8 @@
 // Grows the ornament. It starts as the whole outline, and then the largest shape that hasn't yet
 // been divided gets a copy of the collage inside it, over and over. Going by size and not by depth
 // keeps the leaves even, however much the placements' scales differ.
+part proofs/ornament
+
 import ./placement { Placement, Point, Scale, Transform }
 
 // Sizes are whole numbers, so that a copy is always smaller. A float could round back up.
@@ -18,6 +20,9 @@ pub data Lineage { parent: Size, placement: Size }
 
 pub data Shape { transform: Transform, extent: Extent, lineage: Lineage? }
 
+// An undivided shape waits in a queue, as its size and its index.
+type Entry = (Extent, Size)
+
 const outline_shape = Shape { transform: placement.identity, extent: whole, lineage: none }
 
 fn shrink(extent: Extent, scale: Scale) -> Extent {
@@ -28,7 +33,7 @@ fn shrink(extent: Extent, scale: Scale) -> Extent {
 
 // Whether every shape but the first is a smaller copy of an earlier one, made by a placement.
 pub spec fn are_descended(shapes: [Shape], placements: [Placement], foot: Point) -> Bool {
-  every at in 1..shapes.size {
+  shapes.size >= 1 and shapes[0].lineage is none and every at in 1..shapes.size {
     shapes[at].lineage is some(lineage)
       and lineage.parent < at
       and lineage.placement < placements.size
@@ -39,7 +44,31 @@ pub spec fn are_descended(shapes: [Shape], placements: [Placement], foot: Point)
 spec fn is_child(child: Shape, parent: Shape, placed: Placement, foot: Point) -> Bool {
   opaque
   child.extent < parent.extent
+    and child.extent == parent.extent * placed.scale.units / 1_000_000
     and identical(child.transform, parent.transform.after(placed.transform(foot)))
+}
+
+pub spec fn is_divided(shapes: [Shape], at: Int) -> Bool {
+  opaque
+  any shape in shapes { shape.lineage is some(lineage) and lineage.parent == at }
+}
+
+// How many shapes were made by applying one placement inside one parent.
+spec fn times_placed(shapes: [Shape], parent: Int, index: Int) -> Int {
+  opaque
+  shapes.count(
+    shape => shape.lineage is some(made) and made.parent == parent and made.placement == index
+  )
+}
+
+// Whether each divided shape got every placement, just once.
+spec fn are_fully_divided(shapes: [Shape], placement_count: Int) -> Bool {
+  opaque
+  every at in 0..shapes.size {
+    every index in 0..placement_count {
+      if is_divided(shapes, at) { times_placed(shapes, at, index) == 1 }
+    }
+  }
 }
 
 // Returns the shapes, each after its parent. Those that were divided are among them.
@@ -50,17 +79,25 @@ pub fn grow(placements: [Placement], foot: Point, max_shapes: Int) -> List<Shape
   claim 1 <= result.size <= max_shapes
   claim identical(result[0], outline_shape)
   claim are_descended(result, placements, foot)
+  claim are_fully_divided(result, placements.size)
 
-  var shapes: List<Shape> = [outline_shape], undivided = Heap<(Extent, Size)>()
+  var shapes: List<Shape> = [outline_shape], undivided = Heap<Entry>()
   undivided.push((whole, 0), is_larger)
 
   // Shapes of one size are all divided or all left, or a symmetric design would end up lopsided.
   var batch_extent = whole, batch_start = 1
+  spec var queue = undivided.items()
   while undivided.pop(is_larger) is some((extent, parent_at)) {
     decreases max_shapes - shapes.size
+    invariant 1 <= batch_start <= shapes.size <= max_shapes
     invariant are_descended(shapes, placements, foot)
+    invariant identical(queue, undivided.items()) and is_queue_of(queue, shapes)
+    invariant are_fully_divided(shapes, placements.size)
+    invariant are_fully_divided(shapes[..batch_start], placements.size)
 
-    parent = shapes[parent_at]
+    spec before = shapes
+    spec waiting = undivided.items()
+    proof pops_an_undivided_shape(queue, waiting, (extent, parent_at), shapes)
     if extent < batch_extent - rounding_slack {
       (batch_extent, batch_start) = (extent, shapes.size)
     }
@@ -70,19 +107,58 @@ pub fn grow(placements: [Placement], foot: Point, max_shapes: Int) -> List<Shape
       break
     }
 
-    for index, placed in placements {
-      child = Shape {
-        transform: parent.transform.after(placed.transform(foot)),
-        extent: shrink(parent.extent, placed.scale),
-        lineage: Lineage { parent: parent_at, placement: index },
-      }
-
-      undivided.push((child.extent, shapes.size), is_larger)
-      shapes.push(child)
-    }
+    divide(edit shapes, edit undivided, parent_at, placements, foot)
+    spec queue = undivided.items()
+    proof stays_queued(waiting, (extent, parent_at), queue, before, shapes, placements.size)
+    proof stays_fully_divided(before, shapes, parent_at, placements.size)
+    prove identical(shapes[..batch_start], before[..batch_start])
   }
 
   shapes
 }
 
-fn is_larger(a: (Extent, Size), b: (Extent, Size)) -> Bool { a.0 > b.0 }
+// Puts a copy of the collage inside a shape that has just left the queue, and queues the copies.
+fn divide(
+  edit shapes: List<Shape>,
+  edit undivided: Heap<Entry>,
+  parent_at: Size,
+  placements: [Placement],
+  foot: Point,
+) {
+  proved require parent_at < shapes.size and shapes[parent_at].extent > 0 and placements.size >= 1
+  proved require are_descended(shapes, placements, foot) and not is_divided(shapes, parent_at)
+
+  claim are_descended(shapes, placements, foot)
+  claim is_division(old shapes, shapes, parent_at, placements.size)
+  claim are_children_queued((old undivided).items(), undivided.items(), shapes, (old shapes).size)
+
+  parent = shapes[parent_at]
+  for index, placed in placements {
+    invariant shapes.size == (old shapes).size + index
+      and identical(shapes[..(old shapes).size], old shapes)
+    invariant are_descended(shapes, placements, foot)
+    invariant every at in (old shapes).size..shapes.size {
+      shapes[at].lineage is some(made)
+        and made.parent == parent_at
+        and made.placement == at - (old shapes).size
+    }
+
+    invariant are_children_queued(
+      (old undivided).items(),
+      undivided.items(),
+      shapes,
+      (old shapes).size,
+    )
+
+    child = Shape {
+      transform: parent.transform.after(placed.transform(foot)),
+      extent: shrink(parent.extent, placed.scale),
+      lineage: Lineage { parent: parent_at, placement: index },
+    }
+
+    undivided.push((child.extent, shapes.size), is_larger)
+    shapes.push(child)
+  }
+}
+
+fn is_larger(a: Entry, b: Entry) -> Bool { a.0 > b.0 }

@@ -1,0 +1,132 @@
+// Why `grow` keeps its claims. Most lemmas here carry one fact across the division of one shape.
+part of ornament
+
+// Whether `after` is `before`, followed by one child of this parent for each placement.
+spec fn is_division(before: [Shape], after: [Shape], parent_at: Int, placement_count: Int) -> Bool {
+  0 <= parent_at < before.size
+    and placement_count >= 1
+    and after.size == before.size + placement_count
+    and identical(after[..before.size], before)
+    and not is_divided(before, parent_at)
+    and (every at in before.size..after.size { not is_divided(before, at) })
+    and every at in before.size..after.size {
+      after[at].lineage is some(made)
+        and made.parent == parent_at
+        and made.placement == at - before.size
+    }
+}
+
+// Whether the queue has each undivided shape once, under its own size, and nothing else.
+spec fn is_queue_of(queue: [Entry], shapes: [Shape]) -> Bool {
+  opaque
+  every entry: Entry {
+    queue.count_of(entry) == Int(is_entry_of(entry, shapes) and not is_divided(shapes, entry.1))
+  }
+}
+
+spec fn is_entry_of(entry: Entry, shapes: [Shape]) -> Bool {
+  entry.1 < shapes.size and entry.0 == shapes[entry.1].extent
+}
+
+spec fn are_children_queued(
+  waiting: [Entry],
+  queue: [Entry],
+  shapes: [Shape],
+  first_child: Int,
+) -> Bool {
+  every entry: Entry {
+    queue.count_of(entry)
+      == waiting.count_of(entry) + Int(entry.1 >= first_child and is_entry_of(entry, shapes))
+  }
+}
+
+proof fn divides_only_the_parent(before: [Shape], after: [Shape], parent_at: Int, count: Int) {
+  require is_division(before, after, parent_at, count)
+
+  claim every at in 0..after.size {
+    is_divided(after, at) == (at == parent_at or is_divided(before, at))
+  }
+
+  prove after[before.size].lineage is some(made) and made.parent == parent_at
+  prove every at in 0..after.size {
+    is_divided(after, at) == (at == parent_at or is_divided(before, at))
+  } by {
+    unfold is_divided(after, at) 1
+    unfold is_divided(before, at) 1
+  }
+}
+
+proof fn places_each_once(
+  before: [Shape],
+  after: [Shape],
+  parent_at: Int,
+  count: Int,
+  at: Int,
+  index: Int,
+) {
+  require is_division(before, after, parent_at, count)
+  decreases count
+
+  claim times_placed(after, at, index)
+    == times_placed(before, at, index) + Int(at == parent_at and 0 <= index < count)
+
+  if count > 1 {
+    places_each_once(before, after[..after.size - 1], parent_at, count - 1, at, index)
+  }
+}
+
+proof fn stays_fully_divided(before: [Shape], after: [Shape], parent_at: Int, count: Int) {
+  require is_division(before, after, parent_at, count)
+  require are_fully_divided(before, count)
+
+  claim are_fully_divided(after, count)
+
+  divides_only_the_parent(before, after, parent_at, count)
+  prove every at in 0..after.size {
+    every index in 0..count {
+      if is_divided(after, at) { times_placed(after, at, index) == 1 }
+    }
+  } by {
+    places_each_once(before, after, parent_at, count, at, index)
+    prove times_placed(before, parent_at, index) == 0
+  }
+}
+
+proof fn pops_an_undivided_shape(queue: [Entry], waiting: [Entry], popped: Entry, shapes: [Shape]) {
+  require is_queue_of(queue, shapes), is_permutation(waiting + [popped], queue)
+
+  claim is_entry_of(popped, shapes) and not is_divided(shapes, popped.1)
+  claim is_queue_of(waiting + [popped], shapes)
+
+  prove every entry: Entry {
+    (waiting + [popped]).count_of(entry) == queue.count_of(entry)
+  } by {
+    permutation_count_of(waiting + [popped], queue, entry)
+  }
+
+  prove (waiting + [popped]).count_of(popped) >= 1
+}
+
+proof fn stays_queued(
+  waiting: [Entry],
+  popped: Entry,
+  queue: [Entry],
+  before: [Shape],
+  after: [Shape],
+  count: Int,
+) {
+  require is_division(before, after, popped.1, count), is_entry_of(popped, before)
+  require is_queue_of(waiting + [popped], before),
+    are_children_queued(waiting, queue, after, before.size)
+
+  claim is_queue_of(queue, after)
+
+  divides_only_the_parent(before, after, popped.1, count)
+  prove every entry: Entry {
+    queue.count_of(entry) == Int(is_entry_of(entry, after) and not is_divided(after, entry.1))
+  } by {
+    prove (waiting + [popped]).count_of(entry) == waiting.count_of(entry) + Int(entry == popped)
+    prove (waiting + [popped]).count_of(entry)
+      == Int(is_entry_of(entry, before) and not is_divided(before, entry.1))
+  }
+}
