@@ -27,6 +27,7 @@ const outline_shape = Shape { transform: placement.identity, extent: whole, line
 
 fn shrink(extent: Extent, scale: Scale) -> Extent {
   claim if extent > 0 { result < extent }
+  claim result * 1_000_000 <= extent * 999_999
 
   extent * scale.units / 1_000_000
 }
@@ -81,6 +82,19 @@ pub fn grow(placements: [Placement], foot: Point, max_shapes: Int) -> List<Shape
   claim are_descended(result, placements, foot)
   claim are_fully_divided(result, placements.size)
 
+  // The largest go first, so shapes of one size are all divided or all left.
+  claim every at in 0..result.size {
+    every other in 0..result.size {
+      if is_divided(result, at) and result[other].extent >= result[at].extent {
+        is_divided(result, other)
+      }
+    }
+  }
+
+  claim every at in 0..result.size {
+    if is_divided(result, at) { result[at].extent >= finest }
+  }
+
   var shapes: List<Shape> = [outline_shape], undivided = Heap<Entry>()
   undivided.push((whole, 0), is_larger)
 
@@ -94,16 +108,21 @@ pub fn grow(placements: [Placement], foot: Point, max_shapes: Int) -> List<Shape
     invariant identical(queue, undivided.items()) and is_queue_of(queue, shapes)
     invariant are_fully_divided(shapes, placements.size)
     invariant are_fully_divided(shapes[..batch_start], placements.size)
+    invariant queue.size >= 1 and is_heap(queue, is_larger)
+    invariant is_split(shapes, max(finest, batch_extent - rounding_slack), batch_extent)
+    invariant is_split(shapes[..batch_start], max(finest, batch_extent + 1), batch_extent)
 
     spec before = shapes
     spec waiting = undivided.items()
     proof pops_an_undivided_shape(queue, waiting, (extent, parent_at), shapes)
+    proof pops_the_largest(queue, (extent, parent_at), shapes)
     if extent < batch_extent - rounding_slack {
       (batch_extent, batch_start) = (extent, shapes.size)
     }
 
     if extent < finest or placements.size > max_shapes - shapes.size {
       shapes.truncate(batch_start)
+      prove is_split(shapes, max(finest, batch_extent + 1), batch_extent)
       break
     }
 
@@ -111,6 +130,14 @@ pub fn grow(placements: [Placement], foot: Point, max_shapes: Int) -> List<Shape
     spec queue = undivided.items()
     proof stays_queued(waiting, (extent, parent_at), queue, before, shapes, placements.size)
     proof stays_fully_divided(before, shapes, parent_at, placements.size)
+    proof stays_split(
+      before,
+      shapes,
+      parent_at,
+      placements.size,
+      max(finest, batch_extent - rounding_slack),
+      batch_extent,
+    )
     prove identical(shapes[..batch_start], before[..batch_start])
   }
 
@@ -128,7 +155,8 @@ fn divide(
   proved require parent_at < shapes.size and shapes[parent_at].extent > 0 and placements.size >= 1
   proved require are_descended(shapes, placements, foot) and not is_divided(shapes, parent_at)
 
-  claim are_descended(shapes, placements, foot)
+  claim are_descended(shapes, placements, foot) and undivided.size >= 1
+  claim if is_heap((old undivided).items(), is_larger) { is_heap(undivided.items(), is_larger) }
   claim is_division(old shapes, shapes, parent_at, placements.size)
   claim are_children_queued((old undivided).items(), undivided.items(), shapes, (old shapes).size)
 
@@ -141,6 +169,12 @@ fn divide(
       shapes[at].lineage is some(made)
         and made.parent == parent_at
         and made.placement == at - (old shapes).size
+        and shapes[at].extent * 1_000_000 <= parent.extent * 999_999
+    }
+
+    invariant undivided.size >= index
+    invariant if is_heap((old undivided).items(), is_larger) {
+      is_heap(undivided.items(), is_larger)
     }
 
     invariant are_children_queued(

@@ -13,6 +13,7 @@ spec fn is_division(before: [Shape], after: [Shape], parent_at: Int, placement_c
       after[at].lineage is some(made)
         and made.parent == parent_at
         and made.placement == at - before.size
+        and after[at].extent * 1_000_000 <= before[parent_at].extent * 999_999
     }
 }
 
@@ -129,4 +130,40 @@ proof fn stays_queued(
     prove (waiting + [popped]).count_of(entry)
       == Int(is_entry_of(entry, before) and not is_divided(before, entry.1))
   }
+}
+
+// Whether the divided shapes are all at least one size, and the others are all at most another.
+spec fn is_split(shapes: [Shape], min_divided: Int, max_undivided: Int) -> Bool {
+  every at in 0..shapes.size {
+    if is_divided(shapes, at) {
+      shapes[at].extent >= min_divided
+    } else {
+      shapes[at].extent <= max_undivided
+    }
+  }
+}
+
+proof fn pops_the_largest(queue: [Entry], popped: Entry, shapes: [Shape]) {
+  require is_queue_of(queue, shapes), is_minimum(popped, queue, is_larger), shapes.size <= 1 << 56
+
+  claim every at in 0..shapes.size { is_divided(shapes, at) or shapes[at].extent <= popped.0 } by {
+    spec entry: Entry = (shapes[at].extent, at)
+    count_of_positive(queue, entry)
+  }
+}
+
+proof fn stays_split(
+  before: [Shape],
+  after: [Shape],
+  parent_at: Int,
+  count: Int,
+  min_divided: Int,
+  max_undivided: Int,
+) {
+  require is_division(before, after, parent_at, count), before[parent_at].extent >= min_divided
+  require is_split(before, min_divided, max_undivided)
+
+  claim is_split(after, min_divided, max_undivided)
+
+  divides_only_the_parent(before, after, parent_at, count)
 }
