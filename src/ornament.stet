@@ -72,6 +72,17 @@ spec fn are_fully_divided(shapes: [Shape], placement_count: Int) -> Bool {
   }
 }
 
+spec fn is_waiting(shapes: [Shape], at: Int, min_extent: Int) -> Bool {
+  shapes.get(at) is some(shape) and shape.extent >= min_extent and not is_divided(shapes, at)
+}
+
+// How many shapes there would be after dividing each undivided one of at least this size.
+spec fn room_needed(shapes: [Shape], placement_count: Int, min_extent: Int) -> Int {
+  opaque
+  waiting_count = range_list(0, shapes.size).count(at => is_waiting(shapes, at, min_extent))
+  shapes.size + placement_count * waiting_count
+}
+
 // Returns the shapes, each after its parent. Those that were divided are among them.
 pub fn grow(placements: [Placement], foot: Point, max_shapes: Int) -> List<Shape> {
   require placements.size >= 1, max_shapes >= 1
@@ -95,6 +106,13 @@ pub fn grow(placements: [Placement], foot: Point, max_shapes: Int) -> List<Shape
     if is_divided(result, at) { result[at].extent >= finest }
   }
 
+  // A shape is only left if it's too small, or there's no room to divide it with all of its size.
+  claim every at in 0..result.size {
+    is_divided(result, at)
+      or result[at].extent - rounding_slack < finest
+      or room_needed(result, placements.size, result[at].extent - rounding_slack) > max_shapes
+  }
+
   var shapes: List<Shape> = [outline_shape], undivided = Heap<Entry>()
   undivided.push((whole, 0), is_larger)
 
@@ -109,8 +127,10 @@ pub fn grow(placements: [Placement], foot: Point, max_shapes: Int) -> List<Shape
     invariant are_fully_divided(shapes, placements.size)
     invariant are_fully_divided(shapes[..batch_start], placements.size)
     invariant queue.size >= 1 and is_heap(queue, is_larger)
-    invariant is_split(shapes, max(finest, batch_extent - rounding_slack), batch_extent)
+    invariant is_split(shapes, batch_floor(batch_extent), batch_extent)
     invariant is_split(shapes[..batch_start], max(finest, batch_extent + 1), batch_extent)
+    invariant room_needed(shapes, placements.size, batch_floor(batch_extent))
+      == room_needed(shapes[..batch_start], placements.size, batch_floor(batch_extent))
 
     spec before = shapes
     spec waiting = undivided.items()
@@ -121,7 +141,9 @@ pub fn grow(placements: [Placement], foot: Point, max_shapes: Int) -> List<Shape
     }
 
     if extent < finest or placements.size > max_shapes - shapes.size {
+      proof needs_room_for_one(shapes, placements.size, parent_at, batch_floor(batch_extent))
       shapes.truncate(batch_start)
+      proof smaller_shapes_need_more_room(shapes, placements.size, batch_floor(batch_extent))
       prove is_split(shapes, max(finest, batch_extent + 1), batch_extent)
       break
     }
@@ -130,14 +152,8 @@ pub fn grow(placements: [Placement], foot: Point, max_shapes: Int) -> List<Shape
     spec queue = undivided.items()
     proof stays_queued(waiting, (extent, parent_at), queue, before, shapes, placements.size)
     proof stays_fully_divided(before, shapes, parent_at, placements.size)
-    proof stays_split(
-      before,
-      shapes,
-      parent_at,
-      placements.size,
-      max(finest, batch_extent - rounding_slack),
-      batch_extent,
-    )
+    proof stays_split(before, shapes, parent_at, placements.size, batch_extent)
+    proof needs_the_same_room(before, shapes, parent_at, placements.size, batch_extent)
     prove identical(shapes[..batch_start], before[..batch_start])
   }
 

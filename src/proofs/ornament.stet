@@ -152,18 +152,69 @@ proof fn pops_the_largest(queue: [Entry], popped: Entry, shapes: [Shape]) {
   }
 }
 
-proof fn stays_split(
+// The smallest size that's divided in one batch with a shape of this size.
+spec fn batch_floor(batch_extent: Int) -> Int { max(finest, batch_extent - rounding_slack) }
+
+proof fn stays_split(before: [Shape], after: [Shape], parent_at: Int, count: Int, top: Int) {
+  require is_division(before, after, parent_at, count), before[parent_at].extent >= batch_floor(top)
+  require is_split(before, batch_floor(top), top)
+
+  claim is_split(after, batch_floor(top), top)
+
+  divides_only_the_parent(before, after, parent_at, count)
+}
+
+// Even the largest scale takes a child out of its parent's batch, so one shape fewer is waiting.
+proof fn needs_the_same_room(
   before: [Shape],
   after: [Shape],
   parent_at: Int,
   count: Int,
-  min_divided: Int,
-  max_undivided: Int,
+  top: Int,
 ) {
-  require is_division(before, after, parent_at, count), before[parent_at].extent >= min_divided
-  require is_split(before, min_divided, max_undivided)
+  require is_division(before, after, parent_at, count)
+  require batch_floor(top) <= before[parent_at].extent <= top
 
-  claim is_split(after, min_divided, max_undivided)
+  claim room_needed(after, count, batch_floor(top)) == room_needed(before, count, batch_floor(top))
 
+  floor = batch_floor(top)
+  (earlier, children) = (range_list(0, before.size), range_list(before.size, after.size))
   divides_only_the_parent(before, after, parent_at, count)
+  range_list_join(0, before.size, after.size)
+  count_differs_at(
+    earlier,
+    parent_at,
+    at => is_waiting(before, at, floor),
+    at => is_waiting(after, at, floor),
+  )
+  prove every at in children { not is_waiting(after, at, floor) }
+  prove children.count(at => is_waiting(after, at, floor)) == 0
+  prove range_list(0, after.size).count(at => is_waiting(after, at, floor))
+    == earlier.count(at => is_waiting(before, at, floor)) - 1
+}
+
+proof fn needs_room_for_one(shapes: [Shape], count: Int, next: Int, floor: Int) {
+  require count >= 1
+
+  claim if is_waiting(shapes, next, floor) {
+    room_needed(shapes, count, floor) >= shapes.size + count
+  }
+
+  if is_waiting(shapes, next, floor) {
+    prove range_list(0, shapes.size)[next] == next
+    prove range_list(0, shapes.size).count(at => is_waiting(shapes, at, floor)) >= 1
+  }
+}
+
+proof fn smaller_shapes_need_more_room(shapes: [Shape], count: Int, floor: Int) {
+  require count >= 1
+
+  claim every lower in 0..=floor {
+    room_needed(shapes, count, lower) >= room_needed(shapes, count, floor)
+  } by {
+    spec fewer = range_list(0, shapes.size).count(at => is_waiting(shapes, at, floor))
+    spec more = range_list(0, shapes.size).count(at => is_waiting(shapes, at, lower))
+    prove fewer <= more
+    scaling_keeps_order(fewer, more, count)
+  }
 }
