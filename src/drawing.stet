@@ -24,6 +24,28 @@ pub fn Drawing.shape_count(self) -> Int { 1 + @copies.size + @washes.size + @lea
 // There has to be room for the silhouette, the collage's copies and one shape of ornament.
 pub fn has_room(max_shapes: Int, copies: Size) -> Bool { max_shapes >= copies + 2 }
 
+// Whether the washes are just the divided shapes, and the leaves just the others, in their order.
+spec fn are_stamps_of(washes: [Stamp], leaves: [Stamp], shapes: [Shape]) -> Bool {
+  identical(washes.map(wash => wash.transform), transforms_of(shapes, shapes.size, divided: true))
+    and identical(
+      leaves.map(leaf => leaf.transform),
+      transforms_of(shapes, shapes.size, divided: false),
+    )
+}
+
+// Where the divided shapes are, or else the undivided ones, among the first `count`.
+spec fn transforms_of(shapes: [Shape], count: Int, divided: Bool) -> [Transform] {
+  decreases count
+
+  last = shapes.get(count - 1) else return []
+  earlier = transforms_of(shapes, count - 1, divided)
+  if ornament.is_divided(shapes, count - 1) == divided {
+    earlier + [last.transform]
+  } else {
+    earlier
+  }
+}
+
 pub fn draw(collage: Collage, max_shapes: Int) -> Drawing {
   require collage.placements.size >= 1, has_room(max_shapes, collage.placements.size)
 
@@ -32,6 +54,19 @@ pub fn draw(collage: Collage, max_shapes: Int) -> Drawing {
   claim every at, placed in collage.placements {
     identical(result.copies[at].transform, placed.transform(collage.grid.outline.foot()))
   }
+
+  claim identical(result.silhouette.transform, placement.identity)
+
+  // The ornament grows from the same placements and foot, in all the room that the collage leaves.
+  claim are_stamps_of(
+    result.washes,
+    result.leaves,
+    ornament.grow(
+      collage.placements,
+      collage.grid.outline.foot(),
+      max_shapes - 1 - collage.placements.size,
+    ),
+  )
 
   placements = collage.placements
   foot = collage.grid.outline.foot()
@@ -50,9 +85,14 @@ pub fn draw(collage: Collage, max_shapes: Int) -> Drawing {
 // to it, so the collage's colors can be found again at every scale.
 fn paint(shapes: [Shape], placement_count: Size) -> (List<Stamp>, List<Stamp>) {
   claim result.0.size + result.1.size == shapes.size
+  claim are_stamps_of(result.0, result.1, shapes)
 
   var tones = List.filled(shapes.size, 0.0), is_divided = List.filled(shapes.size, false)
   for at, shape in shapes {
+    invariant every other in 0..shapes.size {
+      is_divided[other] == ornament.is_divided(shapes[..at], other)
+    }
+
     lineage = shape.lineage else continue
     inherited = tones[lineage.parent]
     pull = max(share_of_whole(shapes[lineage.parent]).powi(2), 0.3)
@@ -62,6 +102,15 @@ fn paint(shapes: [Shape], placement_count: Size) -> (List<Stamp>, List<Stamp>) {
 
   var washes = List<Stamp>(), leaves = List<Stamp>()
   for at, shape in shapes {
+    invariant identical(
+      washes.map(wash => wash.transform),
+      transforms_of(shapes, at, divided: true),
+    )
+    invariant identical(
+      leaves.map(leaf => leaf.transform),
+      transforms_of(shapes, at, divided: false),
+    )
+
     if is_divided[at] {
       washes.push(Stamp { transform: shape.transform, color: wash_color(share_of_whole(shape)) })
     } else {

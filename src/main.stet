@@ -34,6 +34,8 @@ Options is cli.Cli {
 
 fn design(grid: Grid, options: Options) -> (Collage, Drawing) {
   from grid
+  claim identical(result.0.grid, grid)
+  claim identical(result.1, drawing.draw(result.0, options.shapes))
   claim result.1.shape_count() <= options.shapes
   claim result.1.copies.size == options.copies
   claim every at in options.fixed.size..options.copies {
