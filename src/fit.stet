@@ -19,6 +19,8 @@ pub data Request {
   seed: Int,
 } where fixed.size <= copies
 
+fn Request.free_count(self) -> Size { @copies - @fixed.size }
+
 // Whether a collage has the copies that were asked for.
 pub spec fn Request.is_met_by(self, collage: Collage) -> Bool {
   collage.placements.size == @copies
@@ -30,9 +32,21 @@ pub fn best_collage(grid: Grid, request: Request) -> Collage {
   from grid
   claim request.is_met_by(result) and identical(result.grid, grid)
 
+  // It's as good as every first guess, and as the end of every climb.
+  claim every number in 0..climbs {
+    guesser = Proposer(grid, request.copies, request.max_scale)
+    result.score()
+      >= climb(grid, request, guesser, number).score()
+      >= first_guess(grid, request, guesser, number).0.score()
+  }
+
   proposer = Proposer(grid, request.copies, request.max_scale)
   peaks = parallel.filled_by(climbs, number => climb(grid, request, proposer, number))
   peaks.max_by(peak => peak.score()) else panic("there's at least one climb")
+}
+
+spec fn is_uphill_from(start: Collage, end: Collage) -> Bool {
+  end.score() > start.score() or identical(end, start)
 }
 
 fn climb(grid: Grid, request: Request, proposer: Proposer, number: Int) -> Collage {
@@ -40,20 +54,23 @@ fn climb(grid: Grid, request: Request, proposer: Proposer, number: Int) -> Colla
   proved require proposer.max_scale == request.max_scale
   claim request.is_met_by(result) and identical(result.grid, grid)
 
-  var rng = random.stream(request.seed, number)
-  free_count = request.copies - request.fixed.size
-  first_guess = if number % 2 == 0 {
-    proposer.frond(free_count, edit rng)
-  } else {
-    proposer.scatter(free_count, edit rng)
-  }
+  // Either the first guess stands as it was, or the score has risen.
+  claim is_uphill_from(first_guess(grid, request, proposer, number).0, result)
 
-  var collage = Collage(grid, request.fixed, first_guess)
-  for _ in 0..request.rounds {
-    invariant request.is_met_by(collage)
+  // There's no starting again partway, so each change has to get past `adjust`. No try is skipped.
+  claim Collage.new.calls.size == 1
+  claim Collage.adjust.calls.size == request.rounds * request.free_count()
+
+  var (collage, rng) = first_guess(grid, request, proposer, number)
+  spec start = collage
+  for round in 0..request.rounds {
+    invariant Collage.adjust.calls.size == round * request.free_count()
+    invariant request.is_met_by(collage) and is_uphill_from(start, collage)
 
     for index in request.fixed.size..request.copies {
-      invariant request.is_met_by(collage)
+      invariant Collage.adjust.calls.size
+        == round * request.free_count() + index - request.fixed.size
+      invariant request.is_met_by(collage) and is_uphill_from(start, collage)
 
       proposed = if rng.chance(0.1) {
         proposer.afresh(edit rng)
@@ -66,4 +83,20 @@ fn climb(grid: Grid, request: Request, proposer: Proposer, number: Int) -> Colla
   }
 
   collage
+}
+
+// Returns where a climb starts, and the random numbers that it goes on with.
+fn first_guess(grid: Grid, request: Request, proposer: Proposer, number: Int) -> (Collage, Rng) {
+  from grid
+  proved require proposer.max_scale == request.max_scale
+  claim request.is_met_by(result.0) and identical(result.0.grid, grid)
+
+  var rng = random.stream(request.seed, number)
+  free = if number % 2 == 0 {
+    proposer.frond(request.free_count(), edit rng)
+  } else {
+    proposer.scatter(request.free_count(), edit rng)
+  }
+
+  (Collage(grid, request.fixed, free), rng)
 }
