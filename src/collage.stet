@@ -46,6 +46,11 @@ pub fn Collage.adjust(edit self, index: Int, proposed: Placement) -> ignorable B
     @placements[at] == if result and at == index { proposed } else { (old @placements)[at] }
   }
 
+  // One that would raise the score is never refused.
+  claim result
+    == (coverage.count((old @footprints).with_item_at(index, @grid.footprint(proposed))).score()
+      > (old self).score())
+
   before = replace(edit @footprints[index], @grid.footprint(proposed))
   counted = coverage.count(@footprints)
   if counted.score() <= @coverage.score() {
