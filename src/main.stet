@@ -76,6 +76,28 @@ fn read_grid(options: Options) -> Grid {
   Grid.of(sketch) else fail error.other("the outline is too thin to hold any copies")
 }
 
+// There's one way to write a file, and it's only taken once --out is known not to be the outline.
+claim never uses files except [files.read, io.save_or_print]
+
+claim before io.save_or_print(out, _) {
+  if out is some(path) {
+    any cli.read<Options>(_, _, _, _, _) returned given {
+      io.is_same_file(given.outline.path(), path) returned false
+    }
+  }
+}
+
+// The picture that's written is the one that was designed, with the outline that it was scored on.
+claim before svg.write(sketch, picture) {
+  any design(grid, _) returned designed {
+    identical(sketch, grid.outline) and identical(picture, designed.1)
+  }
+}
+
+claim before design(_, options) {
+  any cli.read<Options>(_, _, _, _, _) returned given { identical(options, given) }
+}
+
 fn main() -> u8 {
   options = cli.read<Options>("ferns") catch e { return cli.report(e) }
   grid = read_grid(options) catch e { return io.report(2, "ferns: {e}") }

@@ -35,9 +35,16 @@ cmp out leaf.svg
 expect_exit 2 "$PROGRAM" missing
 expect_text err 'no such file or folder'
 
+cp leaf original
 ln -s leaf link
-expect_exit 2 "$PROGRAM" leaf -o link
-expect_text err 'would overwrite the outline'
+ln leaf hard_link
+for name in link hard_link "$PWD/leaf"; do
+  expect_exit 2 "$PROGRAM" leaf -o "$name"
+  expect_text err 'would overwrite the outline'
+  expect_exit 2 "$PROGRAM" "$name" -o leaf
+  expect_text err 'would overwrite the outline'
+done
+cmp leaf original
 
 expect_exit 0 "$PROGRAM" --help
 expect_text out usage
