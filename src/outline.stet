@@ -56,10 +56,19 @@ fn only_path(svg: Str) -> Text {
   path
 }
 
-// A plain move makes no difference, since the outline is fitted to the frame anyway.
 fn changes_shape(tag: html.Tag) -> Bool {
-  transform = tag.get("transform") else return false
-  transform.split(')').any(step => not step.is_blank() and not step.contains("translate"))
+  if tag.get("transform") is some(transform) and not is_plain_move(transform) { return true }
+  style = tag.get("style") else return false
+  style.split(';').any(declaration => {
+    declaration.cut(':') is (name, some(value))
+      and name.trim() == "transform"
+      and not is_plain_move(value)
+  })
+}
+
+// A plain move makes no difference, since the outline is fitted to the frame anyway.
+fn is_plain_move(transform: Str) -> Bool {
+  transform.split(')').all(step => step.trim() is "" | "none" or step.contains("translate"))
 }
 
 fn flatten(subpaths: [List<Curve>]) -> List<List<Point>> {

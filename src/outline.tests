@@ -31,8 +31,15 @@ test "an SVG file that would be misread is refused" {
   expect parse("<svg><path transform='rotate(9)' d='{triangle}'/></svg>") fails Problem.transformed
 }
 
+test "a transform counts in a style too" {
+  styled = "<svg><path d='{triangle}' style='fill: green; STYLE'/></svg>"
+  expect parse(styled.replace("STYLE", "transform: scale(2, 1)")) fails Problem.transformed
+  harmless = each("transform:translate(3px)", "transform: none", "text-transform: uppercase")
+  expect parse(styled.replace("STYLE", harmless)) == parse(triangle)
+}
+
 test "an outline with no size, or an absurd one, is refused" {
-  expect parse(each("", "5,5", "5,5 5,5")) fails Problem.empty
+  expect parse(each("", "5,5", "5,5 5,5", "<svg><path/></svg>")) fails Problem.empty
   expect parse(
     each("0,0 1e308,0 -1e308,1", "0,0 1e-320,0 0,1e-320", "M0 0A1e300 1e300 0 1 0 1 0")
   ) fails Problem.out_of_range
