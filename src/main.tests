@@ -75,6 +75,22 @@ test "fixing the reported placements gives the same picture with any seed" with 
   })
 }
 
+test "the search gets each of its options" with scenarios {
+  grid = Grid.of(outline.parse(holed_leaf)) else panic("it has an area")
+  found = fit.best_collage(grid, fit.Request {
+    copies: 3,
+    fixed: [],
+    max_scale: 0.55,
+    rounds: 4,
+    seed: 7,
+  })
+
+  with_tool(() => {
+    stderr = run_command("leaf -n 3 --max-scale 0.55 --rounds 4 --seed 7 --shapes 5").stderr
+    expect stderr.words().filter_map(Placement.read) == found.placements
+  })
+}
+
 // Whether each route's shape is drawn, just as often as there are routes to it, and no other is.
 fn are_drawn(routes: [Route], drawn: [Matrix]) -> Bool {
   corners = holed_leaf_rings[0]

@@ -35,6 +35,17 @@ test "each shape is written once, back to front" {
   expect page.count("<use") == 5
 }
 
+test "a shape is filled with its own color" {
+  stamps = [colors.rgb(1, 2, 3), colors.rgb(250, 0, 16)].map(color => Stamp {
+    transform: placement.identity,
+    color,
+  })
+
+  expect uses_of(stamps).xml().lines() is [first, second]
+    and first.contains(`fill="#010203"`)
+    and second.contains(`fill="#fa0010"`)
+}
+
 // Writes a picture that has these stamps in both halves, and reads it back.
 fn page_of(sketch: Outline, stamps: [Stamp]) -> Page {
   silhouette = Stamp { transform: placement.identity, color: ink }

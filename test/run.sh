@@ -32,6 +32,11 @@ awk '/^score/ { good = $2 + 0 >= 0.8 * $5 } END { exit !good }' err || { cat err
 expect_exit 0 "$PROGRAM" leaf --fix 50,60,0,0.6
 cmp out leaf.svg
 
+# The defaults are those that the README gives.
+expect_exit 0 "$PROGRAM" leaf -o default.svg
+expect_exit 0 "$PROGRAM" leaf --copies 5 --shapes 1200 --max-scale 0.7 --rounds 1500 --seed 1
+cmp out default.svg
+
 expect_exit 2 "$PROGRAM" missing
 expect_text err 'no such file or folder'
 
