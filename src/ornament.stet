@@ -121,14 +121,15 @@ pub fn grow(placements: [Placement], foot: Point, max_shapes: Int) -> List<Shape
   spec var queue = undivided.items()
   while undivided.pop(is_larger) is some((extent, parent_at)) {
     decreases max_shapes - shapes.size
-    invariant 1 <= batch_start <= shapes.size <= max_shapes
-    invariant are_descended(shapes, placements, foot)
     invariant identical(queue, undivided.items()) and is_queue_of(queue, shapes)
-    invariant are_fully_divided(shapes, placements.size)
-    invariant are_fully_divided(shapes[..batch_start], placements.size)
     invariant queue.size >= 1 and is_heap(queue, is_larger)
     invariant is_split(shapes, batch_floor(batch_extent), batch_extent)
-    invariant is_split(shapes[..batch_start], max(finest, batch_extent + 1), batch_extent)
+
+    // The shapes from before this batch are the result if it's dropped, so they keep the claims.
+    invariant are_fully_divided(shapes[..batch_start], placements.size)
+      and is_split(shapes[..batch_start], max(finest, batch_extent + 1), batch_extent)
+
+    // If there's no room partway through a batch, there was none for the whole of it.
     invariant room_needed(shapes, placements.size, batch_floor(batch_extent))
       == room_needed(shapes[..batch_start], placements.size, batch_floor(batch_extent))
 
@@ -154,7 +155,6 @@ pub fn grow(placements: [Placement], foot: Point, max_shapes: Int) -> List<Shape
     proof stays_fully_divided(before, shapes, parent_at, placements.size)
     proof stays_split(before, shapes, parent_at, placements.size, batch_extent)
     proof needs_the_same_room(before, shapes, parent_at, placements.size, batch_extent)
-    prove identical(shapes[..batch_start], before[..batch_start])
   }
 
   shapes
@@ -178,28 +178,6 @@ fn divide(
 
   parent = shapes[parent_at]
   for index, placed in placements {
-    invariant shapes.size == (old shapes).size + index
-      and identical(shapes[..(old shapes).size], old shapes)
-    invariant are_descended(shapes, placements, foot)
-    invariant every at in (old shapes).size..shapes.size {
-      shapes[at].lineage is some(made)
-        and made.parent == parent_at
-        and made.placement == at - (old shapes).size
-        and shapes[at].extent * 1_000_000 <= parent.extent * 999_999
-    }
-
-    invariant undivided.size >= index
-    invariant if is_heap((old undivided).items(), is_larger) {
-      is_heap(undivided.items(), is_larger)
-    }
-
-    invariant are_children_queued(
-      (old undivided).items(),
-      undivided.items(),
-      shapes,
-      (old shapes).size,
-    )
-
     child = Shape {
       transform: parent.transform.after(placed.transform(foot)),
       extent: shrink(parent.extent, placed.scale),

@@ -47,14 +47,6 @@ proof fn divides_only_the_parent(before: [Shape], after: [Shape], parent_at: Int
   claim every at in 0..after.size {
     is_divided(after, at) == (at == parent_at or is_divided(before, at))
   }
-
-  prove after[before.size].lineage is some(made) and made.parent == parent_at
-  prove every at in 0..after.size {
-    is_divided(after, at) == (at == parent_at or is_divided(before, at))
-  } by {
-    unfold is_divided(after, at) 1
-    unfold is_divided(before, at) 1
-  }
 }
 
 proof fn places_each_once(
@@ -82,14 +74,12 @@ proof fn stays_fully_divided(before: [Shape], after: [Shape], parent_at: Int, co
 
   claim are_fully_divided(after, count)
 
-  divides_only_the_parent(before, after, parent_at, count)
   prove every at in 0..after.size {
     every index in 0..count {
       if is_divided(after, at) { times_placed(after, at, index) == 1 }
     }
   } by {
     places_each_once(before, after, parent_at, count, at, index)
-    prove times_placed(before, parent_at, index) == 0
   }
 }
 
@@ -98,14 +88,6 @@ proof fn pops_an_undivided_shape(queue: [Entry], waiting: [Entry], popped: Entry
 
   claim is_entry_of(popped, shapes) and not is_divided(shapes, popped.1)
   claim is_queue_of(waiting + [popped], shapes)
-
-  prove every entry: Entry {
-    (waiting + [popped]).count_of(entry) == queue.count_of(entry)
-  } by {
-    permutation_count_of(waiting + [popped], queue, entry)
-  }
-
-  prove (waiting + [popped]).count_of(popped) >= 1
 }
 
 proof fn stays_queued(
@@ -123,13 +105,6 @@ proof fn stays_queued(
   claim is_queue_of(queue, after)
 
   divides_only_the_parent(before, after, popped.1, count)
-  prove every entry: Entry {
-    queue.count_of(entry) == Int(is_entry_of(entry, after) and not is_divided(after, entry.1))
-  } by {
-    prove (waiting + [popped]).count_of(entry) == waiting.count_of(entry) + Int(entry == popped)
-    prove (waiting + [popped]).count_of(entry)
-      == Int(is_entry_of(entry, before) and not is_divided(before, entry.1))
-  }
 }
 
 // Whether the divided shapes are all at least one size, and the others are all at most another.
@@ -160,8 +135,6 @@ proof fn stays_split(before: [Shape], after: [Shape], parent_at: Int, count: Int
   require is_split(before, batch_floor(top), top)
 
   claim is_split(after, batch_floor(top), top)
-
-  divides_only_the_parent(before, after, parent_at, count)
 }
 
 // Even the largest scale takes a child out of its parent's batch, so one shape fewer is waiting.
@@ -188,9 +161,6 @@ proof fn needs_the_same_room(
     at => is_waiting(after, at, floor),
   )
   prove every at in children { not is_waiting(after, at, floor) }
-  prove children.count(at => is_waiting(after, at, floor)) == 0
-  prove range_list(0, after.size).count(at => is_waiting(after, at, floor))
-    == earlier.count(at => is_waiting(before, at, floor)) - 1
 }
 
 proof fn needs_room_for_one(shapes: [Shape], count: Int, next: Int, floor: Int) {
@@ -200,10 +170,7 @@ proof fn needs_room_for_one(shapes: [Shape], count: Int, next: Int, floor: Int) 
     room_needed(shapes, count, floor) >= shapes.size + count
   }
 
-  if is_waiting(shapes, next, floor) {
-    prove range_list(0, shapes.size)[next] == next
-    prove range_list(0, shapes.size).count(at => is_waiting(shapes, at, floor)) >= 1
-  }
+  if is_waiting(shapes, next, floor) { prove range_list(0, shapes.size)[next] == next }
 }
 
 proof fn smaller_shapes_need_more_room(shapes: [Shape], count: Int, floor: Int) {
@@ -211,10 +178,5 @@ proof fn smaller_shapes_need_more_room(shapes: [Shape], count: Int, floor: Int) 
 
   claim every lower in 0..=floor {
     room_needed(shapes, count, lower) >= room_needed(shapes, count, floor)
-  } by {
-    spec fewer = range_list(0, shapes.size).count(at => is_waiting(shapes, at, floor))
-    spec more = range_list(0, shapes.size).count(at => is_waiting(shapes, at, lower))
-    prove fewer <= more
-    scaling_keeps_order(fewer, more, count)
   }
 }
