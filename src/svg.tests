@@ -68,10 +68,12 @@ test "each copy's number is on a dot at its foot" {
   ]
 }
 
-test "the ruler's numbers are above and beside the positions that they name" {
+test "the ruler's lines and numbers are at the positions that they name" {
   marks = page_of(triangle(), []).ruler_marks
   expect marks.size == 22
+  lines = ruler().xml()
   for value in 0..=100 by 10 {
+    expect lines.contains("M{value} 0V100") and lines.contains("M0 {value}H100")
     expect marks.filter(mark => mark.text == "{value}").map(mark => mark.position) is [top, side]
       and top.x == F64(value)
       and top.y < 0.0

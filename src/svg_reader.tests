@@ -41,6 +41,7 @@ pub fn read_page(svg: Str) -> Page {
     outer = scopes[scopes.size - 1]
     match token {
       :start(tag) => {
+        expect tag.get("fill-rule") is none  // The default is nonzero, which the grid counts by.
         var matrix = outer.matrix.after(matrix_of(tag))
         if tag.get("id") is some("collage" | "ornament") {
           page.views.push(replace(edit matrix, unmoved))
