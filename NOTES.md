@@ -35,7 +35,10 @@
 - `--shapes` has to be at least 2 more than `--copies`, for the silhouette and one shape of ornament.
 - The largest shape is divided first, and gets every placement. Shapes of one size are all divided or
   all left, so the picture may have far fewer shapes than it's allowed.
-- A shape under a thousandth of the outline's size isn't divided.
+- Sizes are recorded in trillionths of the outline's. Those within a billionth of the largest that's
+  still undivided count as one size with it.
+- A shape under a thousandth of the outline's size isn't divided, and nor is one that counts as the
+  same size as such a shape.
 - Each half of the picture zooms out to show whatever spills beyond the frame.
 - The exit code is 2 for a wrong option or outline, and 1 if the picture can't be written. Only
   memory limits `--copies` and `--shapes`, and running out of it gives 102.

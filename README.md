@@ -45,21 +45,36 @@ On four cores, five copies take a fraction of a second, 60 take 3 seconds and 30
 minute. A million shapes take 2 seconds and 300 MB of memory.
 
 ## What's proved, and what isn't
-Proved for every input:
+Proved for every input, unless the run panics or runs out of memory:
 - Each shape of the ornament but the first has a smaller recorded size than the one it came from,
   and is made from that one by one of the placements. The growth always ends.
+- By those sizes, the largest shapes are the ones that are divided, and each gets every placement
+  just once. None under a thousandth of the outline is divided. A larger one is only left if there's
+  no room to divide it along with all that are as large. That last rule allows a billionth of the
+  outline for rounding.
+- The ornament's list of washes and leaves is just what grows from the collage's placements and the
+  outline's foot, in all the room that `--shapes` leaves.
 - The collage has just as many copies as you asked for, and each fixed one has exactly the numbers
   that you gave. No other copy is larger than `--max-scale`.
-- An adjustment is kept only if it raises the score, and otherwise changes nothing. That score is
-  always what a fresh count of the placements would give.
-- The list of shapes to draw is never longer than `--shapes`.
+- An adjustment is kept if it raises the score, and otherwise changes nothing. That score is always
+  what a fresh count of the placements would give.
+- Each climb of the search ends at its first guess or at a higher score. The result scores at least
+  as well as every climb, and so as every first guess.
+- The list of shapes to draw is never longer than `--shapes`. The SVG writer is given that list, and
+  the outline that was scored.
+- The command writes no file but the picture, and saves that only once the system has said that it
+  isn't the outline's file. It asks before the search, so this doesn't cover a file that's moved
+  meanwhile. Nor does it cover your shell's `>`.
 
-Checked when the command starts: every scale is above 0 and below 1, and `--out` isn't the outline.
+Checked when the command starts: every scale is above 0 and below 1.
 
-Only tested:
-- Reading outlines and placements, and the geometry of moving, turning and scaling, such as that a
-  shape is drawn at its recorded size.
-- That the grid's cells are counted rightly, against a model that visits every cell.
+The proofs start from the options as they were read and stop at the list of shapes, and they take
+the geometry and the count of cells as given. So these are only tested:
+- Reading options, outlines and placements, and that the search gets your `--rounds` and `--seed`.
+- The geometry of moving, turning and scaling, such as that a shape is drawn at its recorded size.
+- That the grid's cells are counted and scored rightly, against a model that visits every cell.
 - That the search finds a good fit. It needn't be the best one.
-- That the ornament in the picture is the one that grows from the collage beside it.
-- That the SVG has each listed shape once and in its place, and is saved whole or not at all.
+- The SVG and the report. Tests read the SVG back, and compare its outline, holes, copies, dots and
+  ornament with a slow model's, for the placements in the report. They count the reported score
+  afresh too.
+- That the SVG is what's printed or saved, and is saved whole or not at all.
