@@ -62,9 +62,8 @@ Proved for every input, unless the run panics or runs out of memory:
   as well as every climb, and so as every first guess.
 - The list of shapes to draw is never longer than `--shapes`. The SVG writer is given that list, and
   the outline that was scored.
-- The command writes no file but the picture, and saves that only once the system has said that it
-  isn't the outline's file. It asks before the search, so this doesn't cover a file that's moved
-  meanwhile. Nor does it cover your shell's `>`.
+- A file is only saved once the system has said that it isn't the outline's. The command asks before
+  the search, so this doesn't cover a file that's moved meanwhile. Nor does it cover your shell's `>`.
 
 Checked when the command starts: every scale is above 0 and below 1.
 
