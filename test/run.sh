@@ -51,5 +51,19 @@ for name in link hard_link "$PWD/leaf"; do
 done
 cmp leaf original
 
+# Nor is the picture printed onto the outline's end, or over its start.
+for name in leaf link hard_link; do
+  for redirect in '>>' '1<>'; do
+    expect_exit 2 sh -c "\"\$0\" leaf $redirect $name" "$PROGRAM"
+    expect_text err 'printing would overwrite the outline'
+  done
+done
+cmp leaf original
+
+# Any other file may be added to, and a pipe isn't a file at all.
+"$PROGRAM" leaf 2> err >> appended.svg
+cmp appended.svg default.svg
+cat leaf | "$PROGRAM" /dev/stdin 2> err | cmp - default.svg
+
 expect_exit 0 "$PROGRAM" --help
 expect_text out usage
