@@ -66,6 +66,8 @@ fn report(found: Collage, picture: Drawing) -> Text {
   text + "{picture.shape_count()} shapes drawn"
 }
 
+fn standard_output() -> Path { "/dev/stdout" }
+
 fn read_grid(options: Options) -> Grid {
   if options.out is some(out) and io.is_same_file(options.outline.path(), out.path()) {
     fail error.other("--out would overwrite the outline")
@@ -76,13 +78,18 @@ fn read_grid(options: Options) -> Grid {
   Grid.of(sketch) else fail error.other("the outline is too thin to hold any copies")
 }
 
-// There's one way to write a file, and it's only taken once --out is known not to be the outline.
+// There's one way to write the picture, and it's only taken after asking if that's the outline.
 claim never uses files except [files.read, io.save_or_print]
+claim never uses Stdout except [cli.read, cli.report, io.save_or_print]
 
 claim before io.save_or_print(out, _) {
-  if out is some(path) {
-    any cli.read<Options>(_, _, _, _, _) returned given {
+  any cli.read<Options>(_, _, _, _, _) returned given {
+    if out is some(path) {
       io.is_same_file(given.outline.path(), path) returned false
+    } else {
+      Terminal.is_terminal(:output) returned true
+        or (io.is_same_file(given.outline.path(), standard_output()) called
+          and io.is_same_file never returned true)
     }
   }
 }
