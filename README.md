@@ -62,8 +62,10 @@ Proved for every input, unless the run panics or runs out of memory:
   as well as every climb, and so as every first guess.
 - The list of shapes to draw is never longer than `--shapes`. The SVG writer is given that list, and
   the outline that was scored.
-- A file is only saved once the system has said that it isn't the outline's. The command asks before
-  the search, so this doesn't cover a file that's moved meanwhile. Nor does it cover your shell's `>`.
+- A file is only saved once the system has said that it isn't the outline's. The same is asked before
+  printing to anything but a terminal, though there the command goes on if the system can't tell.
+  It asks before the search, so this doesn't cover a file that's moved or linked meanwhile. Nor does
+  it cover standard error, or your shell's `>`, which empties a file before the command starts.
 
 Checked when the command starts: every scale is above 0 and below 1.
 

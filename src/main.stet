@@ -68,9 +68,20 @@ fn report(found: Collage, picture: Drawing) -> Text {
 
 fn standard_output() -> Path { "/dev/stdout" }
 
+// An outline may be typed at the terminal that shows the picture. And if the system won't say where
+// the output leads, that's no reason not to print.
+fn prints_into(file: Path) -> Bool {
+  if Terminal.is_terminal(:output) { return false }
+  io.is_same_file(file, standard_output()) catch _ { false }
+}
+
 fn read_grid(options: Options) -> Grid {
   if options.out is some(out) and io.is_same_file(options.outline.path(), out.path()) {
     fail error.other("--out would overwrite the outline")
+  }
+
+  if options.out is none and prints_into(options.outline.path()) {
+    fail error.other("printing would overwrite the outline")
   }
 
   text = io.read_text(options.outline.path())
