@@ -1,10 +1,10 @@
 // The artist's outline, flattened to polygons and fitted to the frame. The frame is the square in
 // which every position is measured, whatever units the outline was drawn in.
-import html
 import vectors { vec2 }
 import ./curves { Curve }
 import ./path_data
 import ./placement { Point }
+import ./svg_input
 
 pub const frame_size = 100.0
 
@@ -17,8 +17,6 @@ pub type Outline { pub readonly rings: List<List<Point>> }
 pub table Problem | message: LogLine {
   empty           | "the outline is empty"
   out_of_range    | "the outline's numbers are too large or too small to work with"
-  not_one_path    | "an SVG file has to have just one <path> or <polygon>, so combine yours into one"
-  transformed     | "the outline has a transform, so apply that to its points first"
 }
 
 pub Problem is Shown {
@@ -29,7 +27,7 @@ pub Problem is Shown {
 pub fn parse(text: Str) -> Outline {
   source = text.trim_prefix("\u{feff}")
   if source.trim_start().starts_with("<") {
-    fit_to_frame(flatten(path_data.parse(only_path(source))))
+    fit_to_frame(flatten(path_data.parse(svg_input.only_path(source))))
   } else {
     fit_to_frame(flatten(path_data.parse(source)))
   }
@@ -37,39 +35,6 @@ pub fn parse(text: Str) -> Outline {
 
 // The foot is the outline's first point. A copy is placed by its foot, and turns about it.
 pub fn Outline.foot(self) -> Point { @rings[0][0] }
-
-// Returns the data of an SVG file's one path.
-fn only_path(svg: Str) -> Text {
-  var paths = List<Text>(), open_tags = List<html.Tag>()
-  for token in html.tokens(svg) {
-    if token is :end(_) { _ = open_tags.pop() }
-    :start(tag) = token else continue
-    if tag.name is "path" | "polygon" {
-      if changes_shape(tag) or open_tags.any(changes_shape) { fail Problem.transformed }
-      paths.push(tag.get("d") else tag.get("points") else fail Problem.empty)
-    }
-
-    if not tag.is_self_closing { open_tags.push(tag) }
-  }
-
-  [path] = paths else fail Problem.not_one_path
-  path
-}
-
-fn changes_shape(tag: html.Tag) -> Bool {
-  if tag.get("transform") is some(transform) and not is_plain_move(transform) { return true }
-  style = tag.get("style") else return false
-  style.split(';').any(declaration => {
-    declaration.cut(':') is (name, some(value))
-      and name.trim() == "transform"
-      and not is_plain_move(value)
-  })
-}
-
-// A plain move makes no difference, since the outline is fitted to the frame anyway.
-fn is_plain_move(transform: Str) -> Bool {
-  transform.split(')').all(step => step.trim() is "" | "none" or step.contains("translate"))
-}
 
 fn flatten(subpaths: [List<Curve>]) -> List<List<Point>> {
   controls = subpaths.flat_map(subpath => subpath.flat_map(curve => {

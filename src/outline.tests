@@ -23,17 +23,21 @@ test "an SVG file gives its one path or polygon" {
 
 test "an SVG file that would be misread is refused" {
   path = "<path d='{triangle}'/>"
-  expect parse("<svg></svg>") fails Problem.not_one_path
-  expect parse("<svg>{path}{path}</svg>") fails Problem.not_one_path
+  expect parse("<svg></svg>") fails svg_input.Problem.not_one_path
+  expect parse("<svg>{path}{path}</svg>") fails svg_input.Problem.not_one_path
   expect parse(
     "<svg><g transform='translate(0,9) scale(1,-1)'>{path}</g></svg>"
-  ) fails Problem.transformed
-  expect parse("<svg><path transform='rotate(9)' d='{triangle}'/></svg>") fails Problem.transformed
+  ) fails svg_input.Problem.transformed
+  expect parse(
+    "<svg><path transform='rotate(9)' d='{triangle}'/></svg>"
+  ) fails svg_input.Problem.transformed
 }
 
 test "a transform counts in a style too" {
   styled = "<svg><path d='{triangle}' style='fill: green; STYLE'/></svg>"
-  expect parse(styled.replace("STYLE", "transform: scale(2, 1)")) fails Problem.transformed
+  expect parse(
+    styled.replace("STYLE", "transform: scale(2, 1)")
+  ) fails svg_input.Problem.transformed
   harmless = each("transform:translate(3px)", "transform: none", "text-transform: uppercase")
   expect parse(styled.replace("STYLE", harmless)) == parse(triangle)
 }
