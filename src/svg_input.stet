@@ -1,5 +1,8 @@
 // Finds the outline in an artist's SVG file, and refuses a file that would be misread.
 import html
+import html/css_syntax
+
+const declaration_ends = ascii_set(";\{}")
 
 pub table Problem | message: LogLine {
   not_one_path    | "an SVG file has to have just one <path> or <polygon>, so combine yours into one"
@@ -12,9 +15,10 @@ pub Problem is Shown {
 
 // Returns the data of an SVG file's one path.
 pub fn only_path(svg: Str) -> Text {
-  var paths = List<Text>(), open_tags = List<html.Tag>()
+  var paths = List<Text>(), open_tags = List<html.Tag>(), sheets = ""
   for token in html.tokens(svg) {
     if token is :end(_) { _ = open_tags.pop() }
+    if token is :text(text) and open_tags.last()?.name == "style" { sheets.add(text) }
     :start(tag) = token else continue
     if tag.name is "path" | "polygon" {
       if changes_shape(tag) or open_tags.any(changes_shape) { fail Problem.transformed }
@@ -25,16 +29,28 @@ pub fn only_path(svg: Str) -> Text {
   }
 
   [path] = paths else fail Problem.not_one_path
+
+  // Selectors aren't matched, so any rule is taken to apply to the path.
+  if css_changes_shape(sheets) { fail Problem.transformed }
   path
 }
 
 fn changes_shape(tag: html.Tag) -> Bool {
   if tag.get("transform") is some(transform) and not is_plain_move(transform) { return true }
-  style = tag.get("style") else return false
-  style.split(';').any(declaration => {
-    declaration.cut(':') is (name, some(value))
-      and name.trim() == "transform"
-      and not is_plain_move(value)
+  tag.get("style") is some(style) and css_changes_shape(style)
+}
+
+// Takes a style attribute or a whole style sheet.
+fn css_changes_shape(css: Str) -> Bool {
+  plain = css_syntax.strip_comments(css).lower_ascii()
+  plain.split_in(declaration_ends).any(declaration => {
+    (name, some(rest)) = declaration.cut(':') else return false
+    value = rest.cut('!').0.trim()
+    match name.trim().trim_prefix("-webkit-") {
+      "transform" => not is_plain_move(value)
+      "scale" | "rotate" | "offset" | "offset-path" | "d" => value != "none"
+      else => false
+    }
   })
 }
 
