@@ -36,3 +36,12 @@ awk 'BEGIN {
   }
 }' > traced
 expect_shapes 1100 1200 traced --rounds 100
+
+# A 7 MB SVG with many paths in deep groups is refused as quickly as it can be read.
+awk 'BEGIN {
+  print "<svg>"
+  for (i = 0; i < 120000; i++) print "<g transform=\"translate(1)\">"
+  for (i = 0; i < 120000; i++) print "<path d=\"M0 0H1V1\"/></g>"
+  print "</svg>"
+}' > deep.svg
+timeout 20 "$PROGRAM" deep.svg 2>&1 | grep -q 'just one <path>'
