@@ -13,26 +13,48 @@ pub Problem is Shown {
   fn text(self) -> LogLine { @message }
 }
 
+data Element { tag: html.Tag, parent: Size? }
+data Document { elements: List<Element>, style_sheets: Text }
+
 // Returns the data of an SVG file's one path.
 pub fn only_path(svg: Str) -> Text {
-  var paths = List<Text>(), open_tags = List<html.Tag>(), sheets = ""
-  for token in html.tokens(svg) {
-    if token is :end(_) { _ = open_tags.pop() }
-    if token is :text(text) and open_tags.last()?.name == "style" { sheets.add(text) }
-    :start(tag) = token else continue
-    if tag.name is "path" | "polygon" {
-      if changes_shape(tag) or open_tags.any(changes_shape) { fail Problem.transformed }
-      paths.push(tag.get("d") else tag.get("points") else "")
-    }
+  document = read_document(svg)
+  [path] = document.elements.filter(element => element.tag.name is "path" | "polygon")
+    else fail Problem.not_one_path
 
-    if not tag.is_self_closing { open_tags.push(tag) }
+  // Selectors aren't matched, so any rule of a style sheet is taken to apply to the path.
+  if document.ancestry(path).any(changes_shape) or css_changes_shape(document.style_sheets) {
+    fail Problem.transformed
   }
 
-  [path] = paths else fail Problem.not_one_path
+  path.tag.get("d") else path.tag.get("points") else ""
+}
 
-  // Selectors aren't matched, so any rule is taken to apply to the path.
-  if css_changes_shape(sheets) { fail Problem.transformed }
-  path
+fn read_document(svg: Str) -> Document {
+  var elements = List<Element>(), style_sheets = ""
+  var open: Size? = none
+  for token in html.tokens(svg) {
+    if token is :start(tag) {
+      elements.push(Element { tag, parent: open })
+      if not tag.is_self_closing { open = elements.size - 1 }
+    } else if open is some(at) {
+      if token is :text(text) and elements[at].tag.name == "style" { style_sheets.add(text) }
+      if token is :end(_) { open = elements[at].parent }
+    }
+  }
+
+  Document { elements, style_sheets }
+}
+
+// Returns an element's tag, and those of all that it's inside.
+fn Document.ancestry(self, element: Element) -> List<html.Tag> {
+  var tags: List<html.Tag> = [element.tag], next = element.parent
+  while next is some(at) {
+    tags.push(@elements[at].tag)
+    next = @elements[at].parent
+  }
+
+  tags
 }
 
 fn changes_shape(tag: html.Tag) -> Bool {
