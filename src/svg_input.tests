@@ -59,3 +59,7 @@ test "text outside a style sheet isn't CSS" {
   before = each("<style/>", "<style></style>")
   expect only_path("<svg>{before}<desc>scale: 2</desc><path d='{triangle}'/></svg>") == triangle
 }
+
+test "a file that breaks off in its second path isn't taken to have one" {
+  expect only_path("<svg><path d='{triangle}'/><path d='M0 0 L") fails _
+}
