@@ -63,3 +63,9 @@ test "text outside a style sheet isn't CSS" {
 test "a file that breaks off in its second path isn't taken to have one" {
   expect only_path("<svg><path d='{triangle}'/><path d='M0 0 L") fails _
 }
+
+test "a file is refused wherever it's cut short" {
+  svg = "<?xml version='1.0'?><svg><g><path d='{triangle}'/></g><svg></svg><!-- </svg> --></svg>"
+  expect only_path(svg) == triangle
+  expect only_path(svg.first_bytes(each(0..svg.size))) fails _
+}
