@@ -25,6 +25,7 @@
   refused, and so is a path under any transform but `translate`. CSS counts too, with its `scale`,
   `rotate`, `offset`, `offset-path` and `d`. Each rule of a `<style>` is taken to apply to the path,
   whatever its selector. Style sheets in other files and a doctype's entities aren't read.
+- An SVG that lacks its closing `</svg>` is refused.
 - An outline that's too thin to hold a cell's center is refused, and so is one with numbers beyond
   1e150 or a size under 1e-150.
 - The grid has 160 by 160 cells on the frame, and goes on beyond it. Spill counts once for each copy

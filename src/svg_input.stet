@@ -5,6 +5,7 @@ import html/css_syntax
 const declaration_ends = ascii_set(";\{}")
 
 pub table Problem | message: LogLine {
+  cut_short       | "the SVG file is cut short"
   not_one_path    | "an SVG file has to have just one <path> or <polygon>, so combine yours into one"
   transformed     | "the outline has a transform, so apply that to its points first"
 }
@@ -31,9 +32,14 @@ pub fn only_path(svg: Str) -> Text {
 }
 
 fn read_document(svg: Str) -> Document {
+  tokens = html.tokens(svg)
+  starts =
+    tokens.count(token => token is :start(tag) and tag.name == "svg" and not tag.is_self_closing)
+  if tokens.count(token => token is :end("svg")) < starts { fail Problem.cut_short }
+
   var elements = List<Element>(), style_sheets = ""
   var open: Size? = none
-  for token in html.tokens(svg) {
+  for token in tokens {
     if token is :start(tag) {
       elements.push(Element { tag, parent: open })
       if not tag.is_self_closing { open = elements.size - 1 }

@@ -61,7 +61,7 @@ test "text outside a style sheet isn't CSS" {
 }
 
 test "a file that breaks off in its second path isn't taken to have one" {
-  expect only_path("<svg><path d='{triangle}'/><path d='M0 0 L") fails _
+  expect only_path("<svg><path d='{triangle}'/><path d='M0 0 L") fails Problem.cut_short
 }
 
 test "a file is refused wherever it's cut short" {
