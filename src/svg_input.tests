@@ -69,3 +69,13 @@ test "a file is refused wherever it's cut short" {
   expect only_path(svg) == triangle
   expect only_path(svg.first_bytes(each(0..svg.size))) fails _
 }
+
+test "half a leaf and its mirrored clone aren't read as half a leaf" {
+  half = "<path id='half' d='{triangle}'/>"
+  expect only_path("<svg>{half}<use href='#half' transform='scale(-1, 1)'/></svg>") fails _
+}
+
+test "a path that its viewport stretches is refused" {
+  viewport = "viewBox='0 0 4 8' width='800' height='100' preserveAspectRatio='none'"
+  expect only_path("<svg {viewport}><path d='{triangle}'/></svg>") fails Problem.transformed
+}
