@@ -79,3 +79,63 @@ test "a path that its viewport stretches is refused" {
   viewport = "viewBox='0 0 4 8' width='800' height='100' preserveAspectRatio='none'"
   expect only_path("<svg {viewport}><path d='{triangle}'/></svg>") fails Problem.transformed
 }
+
+// The path, or a group around it, with the id "leaf".
+fn original() -> Text {
+  each("<path id='leaf' d='{triangle}'/>", "<g id='leaf'><g><path d='{triangle}'/></g></g>")
+}
+
+fn definition() -> Text {
+  each("<defs>{original()}</defs>", "<symbol id='leaf'><path d='{triangle}'/></symbol>")
+}
+
+fn clone(id: Str, attributes: Str) -> Text {
+  "<use {each("href", "xlink:href")}='#{id}' {attributes}/>"
+}
+
+// Each way to show the path once, with this transform somewhere on the way to it.
+fn shown_under(transform: Str) -> Text {
+  attribute = "transform='{transform}'"
+  match each(0..4) {
+    0 => "<g {attribute}>{original()}</g>"
+    1 => definition() + clone("leaf", attribute)
+    2 => "<g {attribute}>{clone("leaf", "")}</g>{definition()}"
+    else => "<defs><path id='leaf' {attribute} d='{triangle}'/></defs>{clone("leaf", "")}"
+  }
+}
+
+test "however the path is shown, it may be moved, and other things may be cloned" {
+  others = "<circle id='dot' r='1'/><use href='#dot' transform='scale(2)'/>"
+  expect only_path("<svg>{shown_under("translate(3)")}{others}</svg>") == triangle
+}
+
+test "however the path is shown, it's refused if it's reshaped" {
+  svg = "<svg>{shown_under("scale(3, 1)")}</svg>"
+  expect only_path(svg) fails Problem.transformed
+}
+
+test "however the path is shown, it's refused if it's shown again" {
+  svg = "<svg><g id='all'>{shown_under("")}</g>{clone(each("leaf", "all"), "x='9'")}</svg>"
+  expect only_path(svg) fails _
+}
+
+type Side = Int where 1 <= it <= 4
+
+test "a viewport is refused just if it stretches" (size: (Side, Side), view: (Side, Side)) {
+  (fit, unit) = (each("none", "xMidYMid meet"), each("", "mm"))
+  sides = "width='{size.0}{unit}' height='{size.1}{unit}' viewBox='-1, 5, {view.0} {view.1}'"
+  viewport = "<svg {sides} preserveAspectRatio='{fit}'><path d='{triangle}'/></svg>"
+  svg = each(viewport, "<svg>{viewport}</svg>")
+  if fit == "none" and size.0 * view.1 != size.1 * view.0 {
+    expect only_path(svg) fails Problem.transformed
+  } else {
+    expect only_path(svg) == triangle
+  }
+}
+
+test "a viewport with no size of its own is only stretched inside another" {
+  sides = each("", "width='100%' height='100%'")
+  svg = "<svg {sides} viewBox='0 0 4 8' preserveAspectRatio='none'><path d='{triangle}'/></svg>"
+  expect only_path(svg) == triangle
+  expect only_path("<svg width='9' height='1'>{svg}</svg>") fails Problem.transformed
+}
