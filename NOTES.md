@@ -25,6 +25,9 @@
   refused, and so is a path under any transform but `translate`. CSS counts too, with its `scale`,
   `rotate`, `offset`, `offset-path` and `d`. Each rule of a `<style>` is taken to apply to the path,
   whatever its selector. Style sheets in other files and a doctype's entities aren't read.
+- A path that a `<use>` repeats is refused. One in `<defs>` or a `<symbol>` may have a single `<use>`.
+- A viewport with `preserveAspectRatio="none"` is refused if it stretches the path by more than 1%,
+  or if it's inside another and has no size of its own.
 - An SVG that lacks its closing `</svg>` is refused.
 - An outline that's too thin to hold a cell's center is refused, and so is one with numbers beyond
   1e150 or a size under 1e-150.

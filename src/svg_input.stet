@@ -2,11 +2,16 @@
 import html
 import html/css_syntax
 
+const letters = ascii_set_where(c => c.is_letter())
 const declaration_ends = ascii_set(";\{}")
+
+// A drawing program rounds the page's size, so a viewport may be this far out of proportion.
+const max_stretch = 0.01
 
 pub table Problem | message: LogLine {
   cut_short       | "the SVG file is cut short"
   not_one_path    | "an SVG file has to have just one <path> or <polygon>, so combine yours into one"
+  cloned          | "the outline is repeated by a <use>, so unlink the clones and combine them into one path"
   transformed     | "the outline has a transform, so apply that to its points first"
 }
 
@@ -24,7 +29,7 @@ pub fn only_path(svg: Str) -> Text {
     else fail Problem.not_one_path
 
   // Selectors aren't matched, so any rule of a style sheet is taken to apply to the path.
-  if document.ancestry(path).any(changes_shape) or css_changes_shape(document.style_sheets) {
+  if document.tags_that_place(path).any(changes_shape) or css_changes_shape(document.style_sheets) {
     fail Problem.transformed
   }
 
@@ -52,6 +57,28 @@ fn read_document(svg: Str) -> Document {
   Document { elements, style_sheets }
 }
 
+// Returns the tags that decide how the path is shown, and fails if it's shown more than once. A
+// definition isn't shown where it stands, so it may have one <use>.
+fn Document.tags_that_place(self, path: Element) -> List<html.Tag> {
+  tags = @ancestry(path)
+  match @clones_of(tags) {
+    [] => tags
+    [clone] if tags.any(tag => tag.name is "defs" | "symbol") => {
+      if not @clones_of(@ancestry(clone)).is_empty() { fail Problem.cloned }
+      tags + @ancestry(clone)
+    }
+    else => fail Problem.cloned
+  }
+}
+
+fn Document.clones_of(self, originals: [html.Tag]) -> List<Element> {
+  links = Set.of(originals.filter_map(tag => tag.get("id").map(id => "#{id}")))
+  @elements.filter(element => {
+    link = element.tag.get("href") else element.tag.get("xlink:href") else return false
+    element.tag.name == "use" and links.has(link)
+  })
+}
+
 // Returns an element's tag, and those of all that it's inside.
 fn Document.ancestry(self, element: Element) -> List<html.Tag> {
   var tags: List<html.Tag> = [element.tag], next = element.parent
@@ -65,7 +92,30 @@ fn Document.ancestry(self, element: Element) -> List<html.Tag> {
 
 fn changes_shape(tag: html.Tag) -> Bool {
   if tag.get("transform") is some(transform) and not is_plain_move(transform) { return true }
-  tag.get("style") is some(style) and css_changes_shape(style)
+  if tag.get("style") is some(style) and css_changes_shape(style) { return true }
+  stretches(tag)
+}
+
+// Whether this is a viewport that's told to fill a box of other proportions than its own.
+fn stretches(tag: html.Tag) -> Bool {
+  fit = tag.get("preserveaspectratio") else return false
+  view_box = tag.get("viewbox") else return false
+  if not fit.contains("none") { return false }
+  [_, _, width, height] =
+    view_box.replace(",", " ").words().filter_map(word => word.to_float()) else return false
+
+  // With no size of its own, an inner viewport fills the one around it.
+  ratio = aspect_ratio(tag) else return tag.foreign
+  (ratio * height / width - 1.0).abs() > max_stretch
+}
+
+// Returns none unless the width and the height are lengths in the same unit.
+fn aspect_ratio(tag: html.Tag) -> F64? {
+  (width, height) = (try tag.get("width"), try tag.get("height"))
+  unit = width.trim_prefix(width.trim_chars(letters))
+  across = try width.strip_suffix(unit)?.to_float()
+  down = try height.strip_suffix(unit)?.to_float()
+  across / down
 }
 
 // Takes a style attribute or a whole style sheet.

@@ -72,7 +72,9 @@ test "a file is refused wherever it's cut short" {
 
 test "half a leaf and its mirrored clone aren't read as half a leaf" {
   half = "<path id='half' d='{triangle}'/>"
-  expect only_path("<svg>{half}<use href='#half' transform='scale(-1, 1)'/></svg>") fails _
+  expect only_path(
+    "<svg>{half}<use href='#half' transform='scale(-1, 1)'/></svg>"
+  ) fails Problem.cloned
 }
 
 test "a path that its viewport stretches is refused" {
@@ -116,7 +118,7 @@ test "however the path is shown, it's refused if it's reshaped" {
 
 test "however the path is shown, it's refused if it's shown again" {
   svg = "<svg><g id='all'>{shown_under("")}</g>{clone(each("leaf", "all"), "x='9'")}</svg>"
-  expect only_path(svg) fails _
+  expect only_path(svg) fails Problem.cloned
 }
 
 type Side = Int where 1 <= it <= 4
