@@ -55,3 +55,9 @@ test "damaged path data is refused, or else fits the frame" (position: u8, byte:
   outline = parse(text.utf8_lossy()) catch _ { return }
   expect outline.rings.join([]).all(point => (point - 50.0).max_abs_component() < 50.001)
 }
+
+test "an arc with a huge radius is as good as a straight line" {
+  ring = parse("M0 8 A1e16 1e16 20 0 1 2 0 L4 8").rings[0]
+  expect (ring[0] - vec2(25.0, 100.0)).length() < 0.001
+  expect (ring[ring.size - 2] - vec2(50.0, 0.0)).length() < 0.001
+}
