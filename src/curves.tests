@@ -41,3 +41,29 @@ test "an arc with no radius is a line, and one that goes nowhere is nothing" {
   expect arc.between(vec2(0.0, 0.0), vec2(3.0, 0.0)) == [line(vec2(0.0, 0.0), vec2(3.0, 0.0))]
   expect arc.between(vec2(3.0, 0.0), vec2(3.0, 0.0)).is_empty()
 }
+
+test "an arc of any radius joins its ends, and is as long as it should be" (tilt: i16) {
+  (radius, is_large) = (F64(10).powi(each(1..40)), each(false, true))
+  (start, end) = (vec2(3.0, 1.0), vec2(9.0, -7.0))
+  arc = Arc {
+    radii: vec2(radius, radius),
+    tilt: F64(tilt),
+    is_large,
+    is_clockwise: each(false, true),
+  }
+
+  short_way = 2.0 * radius * (5.0 / radius).asin()
+  expected = if is_large { tau * radius - short_way } else { short_way }
+
+  pieces = arc.between(start, end)
+  expect (pieces[0].start - start).length() < expected * 1e-9
+  expect (pieces[pieces.size - 1].end - end).length() < expected * 1e-9
+
+  var length = 0.0, previous = start
+  for point in pieces.flat_map(piece => piece.flatten(expected * 1e-5)) {
+    length += (point - previous).length()
+    previous = point
+  }
+
+  expect (length / expected - 1.0).abs() < 1e-4
+}
