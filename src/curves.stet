@@ -54,26 +54,28 @@ pub fn Arc.between(self, start: Point, end: Point) -> List<Curve> {
   side = if @is_large == @is_clockwise { -1.0 } else { 1.0 }
   center = vec2(from.y, -from.x) * side * max(1.0 / from.length_squared() - 1.0, 0.0).sqrt()
 
-  var sweep = space.signed_angle_between(from - center, -from - center)
-  if @is_clockwise and sweep < 0.0 { sweep += tau }
-  if not @is_clockwise and sweep > 0.0 { sweep -= tau }
+  short_way = 2.0 * from.length().atan2(center.length())
+  sweep = if @is_large { tau - short_way } else { short_way }
+  pieces = if sweep > pi { 8 } else { 4 }
+  step = (if @is_clockwise { sweep } else { -sweep }) / F64(pieces)
+  handle = (from - center).rotate(vec2(0.0, 4.0 / 3.0 * (step / 4.0).tan()))
 
-  pieces = if sweep.abs() > pi { 8 } else { 4 }
-  step = sweep / F64(pieces)
-  handle_length = 4.0 / 3.0 * (step / 4.0).tan()
+  // Points are measured from the start, since a far-off center would swamp a short arc's digits.
   List.filled_by(pieces, piece => {
-    near = (from - center).rotate(space.direction(step * F64(piece)))
-    far = near.rotate(space.direction(step))
-    on_circle = [
+    (near_angle, far_angle) = (step * F64(piece), step * F64(piece + 1))
+    (near, far) = (chord(from - center, near_angle), chord(from - center, far_angle))
+    offsets = [
       near,
-      near.rotate(vec2(1.0, handle_length)),
-      far.rotate(vec2(1.0, -handle_length)),
+      near + handle.rotate(space.direction(near_angle)),
+      far - handle.rotate(space.direction(far_angle)),
       far,
     ]
-    points = on_circle.map(point => {
-      (center + point).times(@radii.abs() * growth).rotate(tilt) + start.mix(end, 0.5)
-    })
-
+    points = offsets.map(offset => start + offset.times(@radii.abs() * growth).rotate(tilt))
     Curve { start: points[0], first_handle: points[1], second_handle: points[2], end: points[3] }
   })
+}
+
+// Returns how far the tip of a radius moves as it turns by this angle.
+fn chord(radius: Point, angle: F64) -> Point {
+  radius.rotate(vec2(-2.0 * (angle / 2.0).sin().powi(2), angle.sin()))
 }
