@@ -61,3 +61,7 @@ test "an arc with a huge radius is as good as a straight line" {
   expect (ring[0] - vec2(25.0, 100.0)).length() < 0.001
   expect (ring[ring.size - 2] - vec2(50.0, 0.0)).length() < 0.001
 }
+
+test "a stray click of the pen doesn't shrink the leaf, or become its foot" {
+  expect parse("M20,20 L20,20 z {triangle}") == parse(triangle)
+}
