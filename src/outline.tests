@@ -65,3 +65,13 @@ test "an arc with a huge radius is as good as a straight line" {
 test "a stray click of the pen doesn't shrink the leaf, or become its foot" {
   expect parse("M20,20 L20,20 z {triangle}") == parse(triangle)
 }
+
+test "no subpath that stays on one point changes the outline" (x: i16, y: i16) {
+  segment = each("", "l0 0", "h0 v0", "c0 0 0 0 0 0 s0 0 0 0", "q0 0 0 0 t0 0", "a1 1 0 1 1 0 0")
+  stray = "M{x}.1 {y}.7 {segment}{each("", "z")}"
+  expect parse(each("{stray} {triangle}", "{triangle} {stray}")) == parse(triangle)
+}
+
+test "one curve that comes back to its start is an outline" {
+  expect parse("M0 0 C-5 -9 5 -9 0 0").rings.size == 1
+}
