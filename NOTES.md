@@ -20,6 +20,7 @@
 - The outline is centered in a frame that's 100 wide, and its longer side fills it. y runs down.
 - Every subpath is closed, and filled by the nonzero rule whatever the file's `fill-rule` says. So a
   hole has to run the other way round.
+- A subpath that never leaves its first point is ignored, so it can't be the foot.
 - In path data, `#` begins a comment.
 - An SVG's other elements, such as circles and images, are ignored. A file with several paths is
   refused, and so is a path under any transform but `translate`. CSS counts too, with its `scale`,

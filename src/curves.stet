@@ -16,6 +16,10 @@ pub fn quadratic(start: Point, handle: Point, end: Point) -> Curve {
   Curve { start, first_handle, second_handle: end.mix(handle, 2.0 / 3.0), end }
 }
 
+pub fn Curve.is_point(self) -> Bool {
+  [@first_handle, @second_handle, @end].all(point => point == @start)
+}
+
 // Returns the point that's the fraction `t` of the way along, by De Casteljau's method.
 pub fn Curve.at(self, t: F64) -> Point {
   middle = @first_handle.mix(@second_handle, t)

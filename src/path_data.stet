@@ -66,7 +66,8 @@ fn Pen.follow(edit self, command: u8, edit scanner: Scanner) {
 }
 
 fn Pen.move_to(edit self, point: Point) {
-  if not @subpath.is_empty() { @finished.push(replace(edit @subpath, [])) }
+  subpath = replace(edit @subpath, [])
+  if not subpath.all(curve => curve.is_point()) { @finished.push(subpath) }
   @start = point
   @position = point
 }
