@@ -34,3 +34,7 @@ test "a mistake is reported with its place" {
   expect parse("M0 0 1e999 0") fails scan.ParseError { line: 1, column: 6, .. }
   expect parse("M0 0 é") fails scan.ParseError { line: 1, column: 6, .. }
 }
+
+test "a comment ends at a carriage return" {
+  expect parse("0,8 2,0 4,8 # the stalk\r2,12\r") == parse("0,8 2,0 4,8 2,12")
+}
