@@ -38,3 +38,10 @@ test "a mistake is reported with its place" {
 test "a comment ends at a carriage return" {
   expect parse("0,8 2,0 4,8 # the stalk\r2,12\r") == parse("0,8 2,0 4,8 2,12")
 }
+
+test "lines may end in any way, with or without a comment" {
+  ends_of_lines = List.filled_by(3, _ => "{each("", " # 9,9")}{each("\n", "\r\n", "\r")}")
+  text = "0,8{ends_of_lines[0]}2,0{ends_of_lines[1]}4,8{ends_of_lines[2]}"
+  expect parse(text) == parse("0,8 2,0 4,8")
+  expect parse(text + "X") fails scan.ParseError { line: 4, column: 1, .. }
+}
