@@ -9,7 +9,9 @@ const digits = ascii_set("0123456789")
 
 // Returns the curves of each subpath that draws something. A # begins a comment.
 pub fn parse(text: Str) -> List<List<Curve>> {
-  var scanner = scan.new(text, scan.Comments { line: "#" }), pen = Pen {}
+  // The scanner only ends a line at LF.
+  lines = text.replace("\r\n", "\n").replace("\r", "\n")
+  var scanner = scan.new(lines, scan.Comments { line: "#" }), pen = Pen {}
   var command: u8 = 'M'
   while scanner.skip_to_token() is some(next) {
     if "MLHVCSQTAZ".has(next.upper_ascii()) {
