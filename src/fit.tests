@@ -59,3 +59,11 @@ test "spare copies stay visible, and each helps the score" {
     expect spare.scale >= 0.149 and Collage(grid, others, []).score() < found.score()
   }
 }
+
+test "the search climbs from 24 different first guesses" {
+  grid = triangle()
+  proposer = Proposer(grid, quick.copies, quick.max_scale)
+  guesses =
+    List.filled_by(climbs, number => "{first_guess(grid, quick, proposer, number).0.placements}")
+  expect Set.of(guesses).size == 24
+}

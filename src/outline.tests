@@ -75,3 +75,10 @@ test "no subpath that stays on one point changes the outline" (x: i16, y: i16) {
 test "one curve that comes back to its start is an outline" {
   expect parse("M0 0 C-5 -9 5 -9 0 0").rings.size == 1
 }
+
+test "a circle stays round, to within a twentieth of a grid cell" {
+  ring = parse("M0 0 a7 7 0 0 1 14 0 a7 7 0 0 1 -14 0").rings[0]
+  for at in 1..ring.size {
+    expect ((ring[at - 1].mix(ring[at], 0.5) - 50.0).length() - 50.0).abs() < 0.03
+  }
+}

@@ -94,3 +94,12 @@ test "the halves stay side by side on the paper, wherever a copy spills" {
 fn corners_on_paper(page: Page, half: Size, shapes: [svg_reader.Matrix]) -> List<Point> {
   shapes.flat_map(shape => page.rings[0].map(corner => page.views[half].apply(shape.apply(corner))))
 }
+
+test "the outline itself isn't drawn, and a viewer can follow the links to it" {
+  silhouette = Stamp { transform: placement.identity, color: ink }
+  page = write(triangle(), Drawing { silhouette, copies: [], washes: [], leaves: [] })
+  expect page.contains("<defs><path id=\"outline\" d=\"{path_text(triangle())}\"/></defs>")
+  root = page.cut('>').0
+  expect root.contains(` xmlns="http://www.w3.org/2000/svg"`)
+  expect root.contains(` xmlns:xlink="http://www.w3.org/1999/xlink"`)
+}
