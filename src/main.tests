@@ -18,12 +18,31 @@ const holed_leaf_rings: List<List<Point>> = [
   [vec2(83.0, 71.0), vec2(90.0, 92.0), vec2(72.0, 88.0)],
 ]
 
+// The square again, as a drawing program might save it.
+const square_svg = """
+  <?xml version="1.0" encoding="UTF-8" standalone="no"?>
+  <!-- Created with a drawing program -->
+  <!DOCTYPE svg PUBLIC "-//W3C//DTD SVG 1.1//EN" "svg11.dtd">
+  <svg xmlns="http://www.w3.org/2000/svg" xmlns:xlink="http://www.w3.org/1999/xlink"
+    width="210mm" height="297mm" viewBox="0 0 744.09 1052.36" preserveAspectRatio="none">
+    <title>Leaf &amp; stalk</title>
+    <defs>
+      <style><![CDATA[ /* ink */ .st0 \{ fill: #264032; transform: none; } ]]></style>
+      <path id="path1" class="st0" d="m 10,20 h 6.4e1 v 64 l -64,0 z"/>
+    </defs>
+    <g id="layer1" style="display:inline" transform="translate(-3.5,12)">
+      <use xlink:href="#path1"/>
+    </g>
+  </svg>
+  """
+
 fn with_tool(scene: fn()) {
   scenarios.run(
     main,
     autostart: false,
     files: [
       ("square", square),
+      ("square.svg", square_svg),
       ("line", "0,0 9,9"),
       ("broken", "M0 0 L1"),
       ("blank", ""),
@@ -55,6 +74,12 @@ test "it prints the picture or saves the same one, and reports the fit" with sce
 
     expect run_command("{gasket} -o out.svg") == CommandResult { stderr: gasket_report }
     expect read_file("out.svg") == printed.stdout
+  })
+}
+
+test "an SVG file gives the same picture as its bare path" with scenarios {
+  with_tool(() => {
+    expect run_command(gasket.replace("square", "square.svg")) == run_command(gasket)
   })
 }
 
