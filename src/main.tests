@@ -178,6 +178,12 @@ test "any fixed placements grow into the model's ornament" (fixes: Fixes, spare:
   })
 }
 
+test "so do placements whose leaves all but coincide" with scenarios {
+  with_tool(() => {
+    _ = run_and_check_picture("-n 2 --fix 0,0,0,0.1 --fix 0,0,1,0.1", max_shapes: 34)
+  })
+}
+
 test "a mistake is explained, and nothing is written" with scenarios {
   (arguments, message) = each(
     ("missing", `"missing": no such file or folder`),
