@@ -119,14 +119,46 @@ test "the search gets each of its options" with scenarios {
 // Whether each route's shape is drawn, just as often as there are routes to it, and no other is.
 fn are_drawn(routes: [Route], drawn: [Matrix]) -> Bool {
   corners = holed_leaf_rings[0]
-  var unmatched = copy drawn
-  for route in routes {
+  nearby = routes.map(route => {
     places = corners.map(corner => (corner, ornament_model.follow(route, corners[0], corner)))
-    at = unmatched.find_where(shape => places.all(((from, to)) => is_near(shape.apply(from), to)))
-    unmatched.remove(at else return false)
+    List
+      .filled_by(drawn.size, at => Int(at))
+      .filter(at => places.all(((from, to)) => is_near(drawn[at].apply(from), to)))
+  })
+
+  var route_of = Map<Int, Int>()
+  for route in 0..routes.size {
+    var tried = Set<Int>()
+    if not pair_off(route, nearby, edit route_of, edit tried) { return false }
   }
 
-  unmatched.is_empty()
+  route_of.size == drawn.size
+}
+
+// Gives a route a nearby shape of its own. Tiny shapes are near several routes, so an earlier route
+// may have to move to another.
+fn pair_off(
+  route: Int,
+  nearby: [List<Int>],
+  edit route_of: Map<Int, Int>,
+  edit tried: Set<Int>,
+) -> Bool {
+  if nearby[route].first_where(shape => not route_of.has(shape)) is some(free) {
+    route_of[free] = route
+    return true
+  }
+
+  for shape in nearby[route] {
+    if tried.has(shape) { continue }
+    tried.add(shape)
+    rival = route_of[shape]
+    if pair_off(rival, nearby, edit route_of, edit tried) {
+      route_of[shape] = route
+      return true
+    }
+  }
+
+  false
 }
 
 // Runs the command on the holed leaf, and holds all of its picture to the placements in its report.
