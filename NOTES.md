@@ -6,6 +6,18 @@
   ruler and the numbered dots don't, since a shape is a copy of the outline.
 - The spec gives no formula for the score. Ours is the cells covered, less the cells of spill, less
   the cells of overlap.
+- Must shapes of exactly one size always be divided together? They can be split if that size is, to
+  within rounding, one billionth below another shape's. Fixed scales of 0.611392, 0.615351 and
+  0.141542 with `-n 3 --shapes 77` divide three of six equal shapes. Those took a search to find. The
+  alternative is to record sizes exactly, say by their prime factors, and prove the growth afresh.
+- Should rule 7 cover files that change during a run? If `--out` becomes a link to the outline while
+  the search runs, the outline is lost. The sure alternative is never to replace an existing file.
+- Should the file's `fill-rule="evenodd"` be honored? Today a hole that runs the same way round as
+  the outline is filled in, with no warning.
+- Should an SVG's only path be refused if it's hidden, or is a clip, a mask or a marker? It's taken
+  as the outline, which is right for a photo that's clipped to a leaf, and wrong for a page's clip.
+- Should a list of points have to keep each pair on one line? It's read as a run of numbers, as a
+  `<polygon>` is, so `x,y,z` rows or decimal commas give a wrong outline and not an error.
 
 ## Rules that must always hold
 1. Every placement makes the shape smaller, so the ornament always stops growing.
@@ -40,11 +52,12 @@
 - The search climbs from 24 first guesses, and the best result wins.
 - `--shapes` has to be at least 2 more than `--copies`, for the silhouette and one shape of ornament.
 - The largest shape is divided first, and gets every placement. Shapes of one size are all divided or
-  all left, so the picture may have far fewer shapes than it's allowed.
+  all left, but for the open question above. So the picture may have far fewer shapes than it's allowed.
 - Sizes are recorded in trillionths of the outline's. Those within a billionth of the largest that's
   still undivided count as one size with it.
 - A shape under a thousandth of the outline's size isn't divided, and nor is one that counts as the
   same size as such a shape.
 - Each half of the picture zooms out to show whatever spills beyond the frame.
+- Printing into the outline's file, as with `>>`, is refused like a wrong option.
 - The exit code is 2 for a wrong option or outline, and 1 if the picture can't be written. Only
   memory limits `--copies` and `--shapes`, and running out of it gives 102.

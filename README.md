@@ -73,6 +73,7 @@ The proofs start from the options as they were read and stop at the list of shap
 the geometry and the count of cells as given. So these are only tested:
 - Reading options, outlines and placements, and that the search gets your `--rounds` and `--seed`.
 - The geometry of moving, turning and scaling, such as that a shape is drawn at its recorded size.
+- That shapes of one true size are divided together, which has a rare exception (see NOTES.md).
 - That the grid's cells are counted and scored rightly, against a model that visits every cell.
 - That the search finds a good fit. It needn't be the best one.
 - The SVG and the report. Tests read the SVG back, and compare its outline, holes, copies, dots and

@@ -93,7 +93,7 @@ pub fn grow(placements: [Placement], foot: Point, max_shapes: Int) -> List<Shape
   claim are_descended(result, placements, foot)
   claim are_fully_divided(result, placements.size)
 
-  // The largest go first, so shapes of one size are all divided or all left.
+  // The largest go first, so shapes of one recorded size are all divided or all left.
   claim every at in 0..result.size {
     every other in 0..result.size {
       if is_divided(result, at) and result[other].extent >= result[at].extent {
