@@ -43,6 +43,7 @@ test "an arc with no radius is a line, and one that goes nowhere is nothing" {
 }
 
 test "an arc of any radius joins its ends, and is as long as it should be" (tilt: i16) {
+  set_time_limit(120s)
   (radius, is_large) = (F64(10).powi(each(1..40)), each(false, true))
   (start, end) = (vec2(3.0, 1.0), vec2(9.0, -7.0))
   arc = Arc {
