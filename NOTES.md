@@ -1,17 +1,6 @@
 # Notes
 
 ## Open questions about the spec
-- Does "the drawing" mean the ornament, or the whole picture? We take the stricter reading: the
-  silhouette and the copies in the collage count toward the number of shapes too. The paper, the
-  ruler and the numbered dots don't, since a shape is a copy of the outline.
-- The spec gives no formula for the score. Ours is the cells covered, less the cells of spill, less
-  the cells of overlap.
-- Must shapes of exactly one size always be divided together? They can be split if that size is, to
-  within rounding, one billionth below another shape's. Fixed scales of 0.611392, 0.615351 and
-  0.141542 with `-n 3 --shapes 77` divide three of six equal shapes. Those took a search to find. The
-  alternative is to record sizes exactly, say by their prime factors, and prove the growth afresh.
-- Should rule 7 cover files that change during a run? If `--out` becomes a link to the outline while
-  the search runs, the outline is lost. The sure alternative is never to replace an existing file.
 - Should the file's `fill-rule="evenodd"` be honored? Today a hole that runs the same way round as
   the outline is filled in, with no warning.
 - Should an SVG's only path be refused if it's hidden, or is a clip, a mask or a marker? It's taken
@@ -26,7 +15,8 @@
 4. The picture never has more shapes than I asked for.
 5. The collage has just as many copies as I asked for.
 6. The ornament is grown from the very placements that the collage shows.
-7. My outline's file is never overwritten.
+7. My outline's file is never overwritten, as the files stand when the command starts. A link that's
+   made during the run isn't covered.
 
 ## Other rules that a user would notice
 - The outline is centered in a frame that's 100 wide, and its longer side fills it. y runs down.
@@ -46,13 +36,19 @@
   1e150 or a size under 1e-150.
 - The grid has 160 by 160 cells on the frame, and goes on beyond it. Spill counts once for each copy
   on a cell, and overlap once for each copy after the first.
+- The score is the cells covered, less the cells of spill, less the cells of overlap.
 - A placement with more than 6 decimal places is refused, and never rounded.
 - Copies are never mirrored or stretched.
 - A free copy's scale is at least 1 / (3 × √copies), to 3 places, unless `--max-scale` is lower.
 - The search climbs from 24 first guesses, and the best result wins.
+- `--shapes` counts the whole picture, with the silhouette and the collage's copies. The paper, the
+  ruler and the numbered dots don't count, since a shape is a copy of the outline.
 - `--shapes` has to be at least 2 more than `--copies`, for the silhouette and one shape of ornament.
 - The largest shape is divided first, and gets every placement. Shapes of one size are all divided or
-  all left, but for the open question above. So the picture may have far fewer shapes than it's allowed.
+  all left, so the picture may have far fewer shapes than it's allowed.
+- That has one limit: equal shapes can be split if their size is, to within rounding, one billionth
+  below another shape's. Fixed scales of 0.611392, 0.615351 and 0.141542 with `-n 3 --shapes 77`
+  divide three of six.
 - Sizes are recorded in trillionths of the outline's. Those within a billionth of the largest that's
   still undivided count as one size with it.
 - A shape under a thousandth of the outline's size isn't divided, and nor is one that counts as the
