@@ -1,6 +1,6 @@
 // These tests run the real main on a simulated machine.
 import vectors { vec2 }
-import server/scenarios { CommandResult, check_all_or_nothing, read_file, run_command }
+import server/scenarios { CommandResult, check_all_or_nothing, read_file, run_command, write_file }
 import ./coverage_model
 import ./ornament_model { Route }
 import ./placement { Point }
@@ -258,4 +258,40 @@ test "a picture that can't be saved is a failure" with scenarios {
 
 test "whatever fails, the picture is saved whole or not at all" with scenarios {
   with_tool(() => check_all_or_nothing("{gasket} -o out.svg"))
+}
+
+const framed = "M0 0H10V10H0Z M3 3H7V7H3Z"
+
+test "an even-odd hole counts as outside" with scenarios {
+  (sketch, options, score) = each(
+    (
+      "<svg><path fill-rule='evenodd' d='{framed}'/></svg>",
+      "-n 1 --fix 0,0,0,0.5",
+      "score 3456: 4416 of 21504 cells",
+    ),
+    (
+      "<svg><g fill-rule='evenodd'><path fill-rule='evenodd' style='fill-rule:nonzero' "
+        + "clip-rule='evenodd' d='{framed}'/></g></svg>",
+      "-n 1 --fix 0,0,0,0.5",
+      "score 6400: 6400 of 25600 cells",
+    ),
+    (
+      "<svg><style>.st0\{fill-rule:evenodd;fill:#060}</style><polygon class='st0' "
+        + "points='21.3,95.2 50.1,0 79.4,95.2 2.2,36.7 97.9,36.7'/></svg>",
+      "-n 2 --fix 44,36,0,0.3 --fix 71,57,3,0.22",
+      " of 5685 cells",
+    ),
+    (
+      "<svg fill-rule='nonzero'><defs><path id='p' d='{framed}'/></defs>"
+        + "<g style='FILL-RULE: EvenOdd'><use href='#p'/></g></svg>",
+      "-n 2 --fix 0,0,0,0.5 --fix 75,75,0,0.25",
+      "score 4800: 5760 of 21504 cells",
+    ),
+  )
+  with_tool(() => {
+    write_file("leaf.svg", sketch)
+    run = run_command("leaf.svg {options} -o out.svg")
+    expect run.exit_code == 0 and run.stdout == ""
+    expect run.stderr.contains(score)
+  })
 }
