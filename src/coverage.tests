@@ -49,5 +49,5 @@ test "the counts match a model that visits every cell" {
   })
 
   expect count(placements.map(placed => grid.footprint(placed)))
-    == coverage_model.count(grid.outline.rings, placements, margin: 160)
+    == coverage_model.count(grid.outline.rings, "nonzero", placements, margin: 160)
 }

@@ -19,7 +19,8 @@ test "the search finds the corner that the fixed copies leave bare" {
 test "the coverage that's reported is that of the placements that were found" {
   grid = triangle()
   found = best_collage(grid, Request { ..quick, seed: each(1..4) })
-  expect found.coverage == coverage_model.count(grid.outline.rings, found.placements, margin: 160)
+  expect found.coverage
+    == coverage_model.count(grid.outline.rings, "nonzero", found.placements, margin: 160)
 }
 
 test "more rounds never give a lower score" {

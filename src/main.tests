@@ -1,4 +1,5 @@
 // These tests run the real main on a simulated machine.
+import random
 import vectors { vec2 }
 import server/scenarios { CommandResult, check_all_or_nothing, read_file, run_command, write_file }
 import ./coverage_model
@@ -167,7 +168,7 @@ fn run_and_check_picture(options: Str, max_shapes: Int) -> (List<Placement>, Tex
   expect run.exit_code == 0
   placements = run.stderr.words().filter_map(Placement.read)
   page = read_page(run.stdout)
-  expect page.rings == holed_leaf_rings
+  expect page.rings == holed_leaf_rings and page.fill_rules.keys() == ["nonzero"]
   expect page.collage.size == 1 + placements.size and page.dots.size == placements.size
   expect are_drawn([[]], page.collage[..1])
   for at, placed in placements {
@@ -186,7 +187,7 @@ test "the picture shows the very outline and placements that were scored" with s
   with_tool(() => {
     (placements, stderr) =
       run_and_check_picture("-n 3 --fix 48,71,4,0.7 --seed {seed}", max_shapes: 90)
-    counted = coverage_model.count(holed_leaf_rings, placements, margin: 80)
+    counted = coverage_model.count(holed_leaf_rings, "nonzero", placements, margin: 80)
     expect stderr.contains(
       "score {counted.covered - counted.spill - counted.overlap}: {counted.covered} of "
     )
@@ -293,5 +294,34 @@ test "an even-odd hole counts as outside" with scenarios {
     run = run_command("leaf.svg {options} -o out.svg")
     expect run.exit_code == 0 and run.stdout == ""
     expect run.stderr.contains(score)
+  })
+}
+
+// The rings cross themselves and each other. They fill the frame and have three decimal places, so
+// that nothing is rounded in the picture.
+fn tangle(seed: Int) -> Text {
+  var rng = random.new(seed)
+  numbers = List.filled_by(24, _ => (100.0 * rng.float()).to_fixed(3))
+  across = "M0 {numbers[0]} 100 {numbers[1]} {numbers[2..12].join(" ")}Z"
+  down = "M{numbers[12]} 0 {numbers[13]} 100 {numbers[14..].join(" ")}Z"
+  across + down
+}
+
+test "the cells that are scored are those that the picture fills, by either rule" with scenarios {
+  (rule, seed) = (each("nonzero", "evenodd"), each(0..4))
+  with_tool(() => {
+    write_file("tangle.svg", "<svg><path fill-rule='{rule}' d='{tangle(seed)}'/></svg>")
+    run = run_command("tangle.svg -n 3 --fix 9.3,41.7,17,0.6 --rounds 3 --shapes 20")
+    page = read_page(run.stdout)
+    expect page.fill_rules.keys() == [rule]
+    expect page.washes.size > 0 and page.leaves.size > 0
+
+    placements = run.stderr.words().filter_map(Placement.read)
+    counted = coverage_model.count(page.rings, rule, placements, margin: 120)
+    whole = coverage_model.area(page.rings, rule)
+    expect run.stderr.contains(
+      ": {counted.covered} of {whole} cells covered, "
+        + "less {counted.spill} of spill and {counted.overlap} of overlap"
+    )
   })
 }

@@ -1,3 +1,6 @@
+import ./coverage { Grid }
+import ./outline
+
 const triangle = "M0 8 L2 0 L4 8"
 
 test "a path that a style sheet stretches is refused" {
@@ -141,3 +144,57 @@ test "a viewport with no size of its own is only stretched inside another" {
   expect only_path(svg) == triangle
   expect only_path("<svg width='9' height='1'>{svg}</svg>") fails Problem.transformed
 }
+
+// Both rings run the same way, so only the even-odd rule leaves a hole.
+const framed = "M0 0H10V10H0Z M3 3H7V7H3Z"
+
+fn has_hole(svg: Str) -> Bool { Grid.of(outline.parse(svg))?.area() == 21_504 }
+
+// Gives each of twelve places its value, the strongest first. `decoy` goes wherever it can't count.
+fn with_fill_rules(values: [Text], decoy: Str) -> Text {
+  at = List.filled_by(5, level => {
+    "style='fill-rule:{values[2 * level]}' fill-rule='{values[2 * level + 1]}' clip-rule='{decoy}'"
+  })
+
+  (path, aside) = ("<path {at[0]} d='{framed}'/>", "fill-rule='{decoy}'")
+  use = "<use href='#leaf' {at[2]}/>"
+  (definitions, shown) = each(
+    ("<g {aside}></g>", "<g {at[2]}><circle {aside}/><g {at[1]}>{path}</g></g>"),
+    ("<defs {aside}><g {aside}><g id='leaf' {at[1]}>{path}</g></g></defs>", use),
+    ("<g {aside}><symbol id='leaf' {at[1]}>{path}</symbol></g>", use),
+    (
+      "<defs><g {aside}><path id='leaf' {at[0]} d='{framed}'/></g></defs>",
+      "<g {at[2]}><use href='#leaf' {at[1]}/></g>",
+    ),
+  )
+
+  first_sheet = "<style>path\{fill-rule:{values[11]}}</style>"
+  last_sheet = "<style>.other\{fill-rule:{values[10]}} path\{clip-rule:{decoy}}</style>"
+  "<svg {at[4]}>{first_sheet}{definitions}<g {at[3]}>{shown}</g>{last_sheet}</svg>"
+}
+
+test "the strongest place that gives a fill rule decides, and with none it's nonzero" {
+  (rule, other) = each(("evenodd", "nonzero"), ("nonzero", "evenodd"))
+  (strongest, no_rule) = (each(0..=12), each("", "inherit"))
+  values = List.filled_by(12, at => {
+    if at < strongest { "{no_rule}" } else if at == strongest { "{rule}" } else { "{other}" }
+  })
+
+  expect has_hole(with_fill_rules(values, decoy: other)) == (strongest < 12 and rule == "evenodd")
+}
+
+test "a fill rule is read in each place and spelling that CSS allows" {
+  expect has_hole(styled_with("fill-rule", "evenodd").replace(triangle, framed))
+}
+
+test "the last fill rule in a piece of CSS counts, unless it's in a comment" {
+  (first, last) = each(("evenodd", "nonzero"), ("nonzero", "evenodd"))
+  css = "fill-rule:{first};fill-rule:{last};fill-rule:inherit;/* ;fill-rule:{first}; */"
+  svg = each(
+    "<svg><path style='{css}' d='{framed}'/></svg>",
+    "<svg><style>path\{{css}}</style><path d='{framed}'/></svg>",
+  )
+  expect has_hole(svg) == (last == "evenodd")
+}
+
+expect has_hole("<svg><path fill-rule=' EvenOdd ' d='{framed}'/></svg>")

@@ -23,6 +23,7 @@ pub data Label { text: Text, position: Point }
 // Positions are in the frame of their own half, which that half's view takes to the page.
 pub data Page {
   rings: List<List<Point>> = [],
+  fill_rules: Set<Text> = Set(),  // each rule that some shape is filled by
   views: List<Matrix> = [],
   collage: List<Matrix> = [],  // the silhouette, and then the copies
   washes: List<Matrix> = [],
@@ -32,24 +33,34 @@ pub data Page {
 }
 
 // An open element, with the id of the nearest group that has one.
-data Scope { group: Text, matrix: Matrix }
+data Scope { group: Text, matrix: Matrix, fill_rule: Text }
 
 pub fn read_page(svg: Str) -> Page {
-  var page = Page {}, scopes: List<Scope> = [Scope { group: "", matrix: unmoved }]
-  var dot: Point? = none
+  var page = Page {}
+  var scopes: List<Scope> = [Scope { group: "", matrix: unmoved, fill_rule: "nonzero" }]
+  var dot: Point? = none, outline_rule: Text? = none
   for token in html.tokens(svg) {
     outer = scopes[scopes.size - 1]
     match token {
       :start(tag) => {
-        expect tag.get("fill-rule") is none  // The default is nonzero, which the grid counts by.
+        expect tag.name != "style" and tag.get("style") is none  // CSS isn't read here.
         var matrix = outer.matrix.after(matrix_of(tag))
         if tag.get("id") is some("collage" | "ornament") {
           page.views.push(replace(edit matrix, unmoved))
         }
 
-        scope = Scope { group: tag.get("id") else outer.group, matrix }
-        if tag.name == "path" and scope.group == "outline" { page.rings = rings_of(tag, matrix) }
-        if tag.name == "use" { page.add_use(tag, scope) }
+        fill_rule = tag.get("fill-rule") else outer.fill_rule
+        scope = Scope { group: tag.get("id") else outer.group, matrix, fill_rule }
+        if tag.name == "path" and scope.group == "outline" {
+          page.rings = rings_of(tag, matrix)
+          outline_rule = tag.get("fill-rule")
+        }
+
+        if tag.name == "use" {
+          page.add_use(tag, scope)
+          page.fill_rules.add(outline_rule else scope.fill_rule)
+        }
+
         if tag.name == "circle" { dot = matrix.apply(offset_of(tag, "cx", "cy")) }
         if not tag.is_self_closing { scopes.push(scope) }
       }
