@@ -1,8 +1,6 @@
 # Notes
 
 ## Open questions about the spec
-- Should the file's `fill-rule="evenodd"` be honored? Today a hole that runs the same way round as
-  the outline is filled in, with no warning.
 - Should an SVG's only path be refused if it's hidden, or is a clip, a mask or a marker? It's taken
   as the outline, which is right for a photo that's clipped to a leaf, and wrong for a page's clip.
 - Should a list of points have to keep each pair on one line? It's read as a run of numbers, as a
@@ -17,11 +15,16 @@
 6. The ornament is grown from the very placements that the collage shows.
 7. My outline's file is never overwritten, as the files stand when the command starts. A link that's
    made during the run isn't covered.
+8. The cells that are scored are the ones that the picture shows as filled, under either fill rule.
 
 ## Other rules that a user would notice
 - The outline is centered in a frame that's 100 wide, and its longer side fills it. y runs down.
-- Every subpath is closed, and filled by the nonzero rule whatever the file's `fill-rule` says. So a
-  hole has to run the other way round.
+- Every subpath is closed.
+- Within one `style`, the last value counts. `!important` makes no difference, there or in a sheet.
+- A definition takes its fill rule from itself and the groups up to the one that its `<use>` names,
+  and then from that `<use>`. What's further out where it stands, such as `<defs>`, doesn't count.
+- The picture's positions are rounded to a thousandth of the ruler's unit, after the cells are
+  counted. So a cell whose center is that close to an edge may be shown on its other side.
 - A subpath that never leaves its first point is ignored, so it can't be the foot.
 - In path data, `#` begins a comment.
 - An SVG's other elements, such as circles and images, are ignored. A file with several paths is

@@ -15,6 +15,15 @@ the ornament on the right.
 The file may be an SVG with one `<path>` or `<polygon>`, bare SVG path data, or a list of `x,y`
 points, in any units. Its first point is its *foot*, so start drawing at the bottom of the stalk.
 
+An SVG's `fill-rule` decides where the holes are, in the score and in every shape. The rule is the
+first `evenodd` or `nonzero` that's found:
+1. On the path. On any one element, `style` beats the attribute.
+2. On the nearest element around it. For a definition, that means its `<use>` and what's around that.
+3. In the file's `<style>` sheets, where the last one counts. Selectors aren't matched, so a rule
+   that's meant for something else counts too.
+
+Otherwise, and for bare path data or points, it's nonzero: a hole has to run the other way round.
+
 ## Options
 | Option | Default | What it sets |
 |-|-|-|

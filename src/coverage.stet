@@ -91,9 +91,9 @@ fn spans_of(outline: Outline, transform: Transform) -> List<Span> {
 
   var spans = List<Span>(), winding = 0, start = 0
   for crossing in crossings {
-    if winding == 0 { start = crossing.column }
+    if not outline.fill_rule.fills(winding) { start = crossing.column }
     winding += crossing.direction
-    if winding == 0 {
+    if not outline.fill_rule.fills(winding) {
       spans.push(Span { row: crossing.row, start, end: crossing.column })
     }
   }

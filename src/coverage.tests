@@ -36,6 +36,11 @@ test "an inner ring is a hole only if it runs the other way" {
   expect grid_of("M0 0 H4 V4 H0 M1 1 H3 V3 H1").area() == 25_600
 }
 
+test "by the even-odd rule, a ring that's drawn twice holds nothing" {
+  twice = outline.parse("<svg><path fill-rule='evenodd' d='{square} {square}'/></svg>")
+  expect Grid.of(twice) is none
+}
+
 // The corners are random, so the rings cross themselves and each other.
 test "the counts match a model that visits every cell" {
   var rng = random.new(each(0..12))

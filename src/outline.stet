@@ -2,6 +2,7 @@
 // which every position is measured, whatever units the outline was drawn in.
 import vectors { vec2 }
 import ./curves { Curve }
+import ./fill_rule { FillRule }
 import ./path_data
 import ./placement { Point }
 import ./svg_input
@@ -11,8 +12,8 @@ pub const frame_size = 100.0
 // How far a chord may stray from its curve, as a share of the sketch's size.
 const tolerance = 0.0002
 
-// Each ring is a closed polygon. They're filled by the nonzero rule, as SVG's are by default.
-pub type Outline { pub readonly rings: List<List<Point>> }
+// Each ring is a closed polygon.
+pub type Outline { pub readonly rings: List<List<Point>>, pub readonly fill_rule: FillRule }
 
 pub table Problem | message: LogLine {
   empty           | "the outline is empty"
@@ -27,9 +28,10 @@ pub Problem is Shown {
 pub fn parse(text: Str) -> Outline {
   source = text.trim_prefix("\u{feff}")
   if source.trim_start().starts_with("<") {
-    fit_to_frame(flatten(path_data.parse(svg_input.only_path(source))))
+    path = svg_input.only_path(source)
+    fit_to_frame(flatten(path_data.parse(path.text)), path.fill_rule)
   } else {
-    fit_to_frame(flatten(path_data.parse(source)))
+    fit_to_frame(flatten(path_data.parse(source)), :nonzero)
   }
 }
 
@@ -47,11 +49,12 @@ fn flatten(subpaths: [List<Curve>]) -> List<List<Point>> {
   )
 }
 
-fn fit_to_frame(rings: [List<Point>]) -> Outline {
+fn fit_to_frame(rings: [List<Point>], fill_rule: FillRule) -> Outline {
   bounds = bounds_of(rings.join([]))
   zoom = frame_size / bounds.size
   middle = vec2(frame_size, frame_size) / 2.0
-  Outline { rings: rings.map(ring => ring.map(point => middle + (point - bounds.center) * zoom)) }
+  fitted = rings.map(ring => ring.map(point => middle + (point - bounds.center) * zoom))
+  Outline { rings: fitted, fill_rule }
 }
 
 // A square.

@@ -18,7 +18,7 @@ pub fn write(outline: Outline, picture: Drawing) -> Text {
     <svg xmlns="http://www.w3.org/2000/svg" xmlns:xlink="http://www.w3.org/1999/xlink"
       width="1400" height="900" viewBox="0 0 1400 900" stroke-linejoin="round">
     <title>A collage, and the ornament that grows from it</title>
-    <defs><path id="outline" d="{path_text(outline)}"/></defs>
+    <defs>{definition(outline)}</defs>
     <rect width="1400" height="900" fill="{hex(paper)}"/>
     {collage_group(outline, picture)}
     {ornament_group(outline, picture)}
@@ -26,6 +26,14 @@ pub fn write(outline: Outline, picture: Drawing) -> Text {
 
     """
   page.xml()
+}
+
+// The fill rule goes on the path itself, so that every shape has it, even in another drawing.
+fn definition(outline: Outline) -> Html {
+  match outline.fill_rule {
+    :nonzero => "<path id=\"outline\" d=\"{path_text(outline)}\"/>"
+    :evenodd => "<path id=\"outline\" fill-rule=\"evenodd\" d=\"{path_text(outline)}\"/>"
+  }
 }
 
 fn collage_group(outline: Outline, picture: Drawing) -> Html {

@@ -1,6 +1,7 @@
 // Finds the outline in an artist's SVG file, and refuses a file that would be misread.
 import html
 import html/css_syntax
+import ./fill_rule { FillRule }
 
 const letters = ascii_set_where(c => c.is_letter())
 const declaration_ends = ascii_set(";\{}")
@@ -22,8 +23,10 @@ pub Problem is Shown {
 data Element { tag: html.Tag, parent: Size? }
 data Document { elements: List<Element>, style_sheets: Text }
 
-// Returns the data of an SVG file's one path.
-pub fn only_path(svg: Str) -> Text {
+// The text is a path's data or a polygon's points.
+pub data FilledPath { text: Text, fill_rule: FillRule }
+
+pub fn only_path(svg: Str) -> FilledPath {
   document = read_document(svg)
   [path] = document.elements.filter(element => element.tag.name is "path" | "polygon")
     else fail Problem.not_one_path
@@ -33,7 +36,10 @@ pub fn only_path(svg: Str) -> Text {
     fail Problem.transformed
   }
 
-  path.tag.get("d") else path.tag.get("points") else ""
+  FilledPath {
+    text: path.tag.get("d") else path.tag.get("points") else "",
+    fill_rule: document.fill_rule_of(path),
+  }
 }
 
 fn read_document(svg: Str) -> Document {
@@ -63,7 +69,7 @@ fn Document.tags_that_place(self, path: Element) -> List<html.Tag> {
   tags = @ancestry(path)
   match @clones_of(tags) {
     [] => tags
-    [clone] if tags.any(tag => tag.name is "defs" | "symbol") => {
+    [clone] if tags.any(holds_definitions) => {
       if not @clones_of(@ancestry(clone)).is_empty() { fail Problem.cloned }
       tags + @ancestry(clone)
     }
@@ -71,12 +77,33 @@ fn Document.tags_that_place(self, path: Element) -> List<html.Tag> {
   }
 }
 
+fn holds_definitions(tag: html.Tag) -> Bool { tag.name is "defs" | "symbol" }
+
+fn Document.fill_rule_of(self, path: Element) -> FillRule {
+  on_tags = @inheritance(path).flat_map(tag => values_on(tag, "fill-rule"))
+  values = on_tags + values_in(@style_sheets, "fill-rule")
+  values.filter_map(value => FillRule.from_name(value)).first() else :nonzero
+}
+
+// Returns the path's tag and those that it inherits from, nearest first. Above the element that a
+// <use> names, those are the <use>'s, and not the ones where that element stands.
+fn Document.inheritance(self, path: Element) -> List<html.Tag> {
+  tags = @ancestry(path)
+  [clone] = @clones_of(tags) else return tags
+  named = tags.find_where(tag => tag.get("id") == used_id(clone.tag)) else panic("it's their clone")
+  tags[..=named] + @ancestry(clone)
+}
+
 fn Document.clones_of(self, originals: [html.Tag]) -> List<Element> {
-  links = Set.of(originals.filter_map(tag => tag.get("id").map(id => "#{id}")))
-  @elements.filter(element => {
-    link = element.tag.get("href") else element.tag.get("xlink:href") else return false
-    element.tag.name == "use" and links.has(link)
-  })
+  ids = Set.of(originals.filter_map(tag => tag.get("id")))
+  @elements.filter(element => used_id(element.tag) is some(id) and ids.has(id))
+}
+
+// Returns the id of the element that a <use> shows.
+fn used_id(tag: html.Tag) -> Str? {
+  if tag.name != "use" { return none }
+  link = try (tag.get("href") else tag.get("xlink:href"))
+  link.strip_prefix("#")
 }
 
 // Returns an element's tag, and those of all that it's inside.
@@ -118,19 +145,35 @@ fn aspect_ratio(tag: html.Tag) -> F64? {
   across / down
 }
 
-// Takes a style attribute or a whole style sheet.
 fn css_changes_shape(css: Str) -> Bool {
-  plain = css_syntax.strip_comments(css).lower_ascii()
-  plain.split_in(declaration_ends).any(declaration => {
-    (name, some(rest)) = declaration.cut(':') else return false
-    value = rest.cut('!').0.trim()
-    match name.trim().trim_prefix("-webkit-") {
-      "transform" => not is_plain_move(value)
-      "scale" | "rotate" | "offset" | "offset-path" | "d" => value != "none"
-      else => false
-    }
+  declarations(css).any(((name, value)) => match name.trim_prefix("-webkit-") {
+    "transform" => not is_plain_move(value)
+    "scale" | "rotate" | "offset" | "offset-path" | "d" => value != "none"
+    else => false
   })
 }
+
+// Returns the values that a tag gives a property, strongest first. Its style beats its attribute.
+fn values_on(tag: html.Tag, property: Str) -> List<Text> {
+  var values = values_in(tag.get("style") else "", property)
+  if tag.get(property) is some(value) { values.push(plain_css(value).trim()) }
+  values
+}
+
+// Returns the values that some CSS gives a property, last first.
+fn values_in(css: Str, property: Str) -> List<Text> {
+  declarations(css).filter(((name, _)) => name == property).map(((_, value)) => value).reversed()
+}
+
+// Takes a style attribute or a whole style sheet, and returns each name and value in it.
+fn declarations(css: Str) -> List<(Text, Text)> {
+  plain_css(css).split_in(declaration_ends).filter_map(declaration => {
+    (name, some(rest)) = declaration.cut(':') else return none
+    (copy name.trim(), copy rest.cut('!').0.trim())
+  })
+}
+
+fn plain_css(css: Str) -> Text { css_syntax.strip_comments(css).lower_ascii() }
 
 // A plain move makes no difference, since the outline is fitted to the frame anyway.
 fn is_plain_move(transform: Str) -> Bool {

@@ -55,12 +55,13 @@ test "CSS that leaves the shape alone is accepted, however it's applied" {
     ("text-transform", "uppercase"),
     ("stroke-dashoffset", "3"),
   )
-  expect only_path(styled_with(name, value)) == triangle
+  expect only_path(styled_with(name, value)).text == triangle
 }
 
 test "text outside a style sheet isn't CSS" {
   before = each("<style/>", "<style></style>")
-  expect only_path("<svg>{before}<desc>scale: 2</desc><path d='{triangle}'/></svg>") == triangle
+  expect only_path("<svg>{before}<desc>scale: 2</desc><path d='{triangle}'/></svg>").text
+    == triangle
 }
 
 test "a file that breaks off in its second path isn't taken to have one" {
@@ -69,7 +70,7 @@ test "a file that breaks off in its second path isn't taken to have one" {
 
 test "a file is refused wherever it's cut short" {
   svg = "<?xml version='1.0'?><svg><g><path d='{triangle}'/></g><svg></svg><!-- </svg> --></svg>"
-  expect only_path(svg) == triangle
+  expect only_path(svg).text == triangle
   expect only_path(svg.first_bytes(each(0..svg.size))) fails _
 }
 
@@ -111,7 +112,7 @@ fn shown_under(transform: Str) -> Text {
 
 test "however the path is shown, it may be moved, and other things may be cloned" {
   others = "<circle id='dot' r='1'/><use href='#dot' transform='scale(2)'/>"
-  expect only_path("<svg>{shown_under("translate(3)")}{others}</svg>") == triangle
+  expect only_path("<svg>{shown_under("translate(3)")}{others}</svg>").text == triangle
 }
 
 test "however the path is shown, it's refused if it's reshaped" {
@@ -134,14 +135,14 @@ test "a viewport is refused just if it stretches" (size: (Side, Side), view: (Si
   if fit == "none" and size.0 * view.1 != size.1 * view.0 {
     expect only_path(svg) fails Problem.transformed
   } else {
-    expect only_path(svg) == triangle
+    expect only_path(svg).text == triangle
   }
 }
 
 test "a viewport with no size of its own is only stretched inside another" {
   sides = each("", "width='100%' height='100%'")
   svg = "<svg {sides} viewBox='0 0 4 8' preserveAspectRatio='none'><path d='{triangle}'/></svg>"
-  expect only_path(svg) == triangle
+  expect only_path(svg).text == triangle
   expect only_path("<svg width='9' height='1'>{svg}</svg>") fails Problem.transformed
 }
 
