@@ -325,3 +325,25 @@ test "the cells that are scored are those that the picture fills, by either rule
     )
   })
 }
+
+// Returns the message, once it has checked that nothing was printed or saved.
+fn refusal_of(sketch: Str) -> Text {
+  write_file("sketch", sketch)
+  write_file("old.svg", "an earlier picture")
+  run = run_command("sketch --rounds 1 {each("", "-o old.svg", "-o new.svg")}")
+  expect run.exit_code == 2 and run.stdout == ""
+  expect read_file("old.svg") == "an earlier picture" and read_file("new.svg") is none
+  run.stderr
+}
+
+test "a path that can't be seen doesn't become the leaf" with scenarios {
+  sketch = each(
+    "<svg><ellipse rx='3' ry='9'/><defs><clipPath id='a'><path d='M0 0h200v200H0z'/></clipPath>"
+      + "</defs></svg>",
+    "<svg><defs><path id='p' d='M0 0h200v200H0z'/></defs><clipPath id='c'><use href='#p'/>"
+      + "</clipPath><ellipse rx='3' ry='9' clip-path='url(#c)'/></svg>",
+    "<svg><ellipse rx='3' ry='9'/><g style='display:none'><g><path d='M0 0h200v200H0z'/></g></g>"
+      + "</svg>",
+  )
+  with_tool(() => { expect refusal_of(sketch).contains("hidden") })
+}
