@@ -105,6 +105,9 @@ claim before io.save_or_print(out, _) {
   }
 }
 
+// Nothing is printed or saved for an outline that's refused.
+claim before io.save_or_print(_, _) { outline.parse returned _ and Grid.of returned some(_) }
+
 // The picture that's written is the one that was designed, with the outline that it was scored on.
 claim before svg.write(sketch, picture) {
   any design(grid, _) returned designed {

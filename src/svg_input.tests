@@ -199,3 +199,84 @@ test "the last fill rule in a piece of CSS counts, unless it's in a comment" {
 }
 
 expect has_hole("<svg><path fill-rule=' EvenOdd ' d='{framed}'/></svg>")
+
+fn is_refused_as_hidden(body: Str) -> Bool {
+  _ = only_path("<svg>{body}</svg>") catch e { return "{e}".contains("hidden") }
+  false
+}
+
+fn not_displayed() -> Str {
+  each(
+    "display='none'",
+    "display=' None '",
+    "style='display:none' display='inline'",
+    "style='display:inline; DISPLAY : /* inline */ NONE !important'",
+  )
+}
+
+// Each way to hide what's inside an element, which a child can't undo.
+fn hide(content: Str) -> Text {
+  inner = each("{content}", "<g display='inline'>{content}</g>")
+  match each("g", "clipPath", "mask", "marker", "pattern") {
+    "g" => "<g {not_displayed()}>{inner}</g>"
+    name => "<{name}>{inner}</{name}>"
+  }
+}
+
+test "however the path is hidden, it's refused as hidden" {
+  body = match each(0..6) {
+    0 => hide(original())
+    1 => definition() + hide(clone("leaf", ""))
+    2 => hide(definition()) + "<use href='#leaf'/>"
+    3 => definition() + clone("leaf", not_displayed())
+    4 => "<polygon {not_displayed()} points='0,8 2,0 4,8'/>"
+    else => "<defs><path id='leaf' {not_displayed()} d='{triangle}'/></defs>{clone("leaf", "")}"
+  }
+
+  expect is_refused_as_hidden(body)
+}
+
+test "a definition is hidden if no <use> draws it" {
+  body = each(
+    "{definition()}{each("", "<use href='#other'/>", "<a href='#leaf'/>")}",
+    "<g id='all'>{definition()}</g><use href='#all'/>",
+    "<defs id='all'>{original()}</defs><use href='#all'/>",
+  )
+  expect is_refused_as_hidden(body)
+}
+
+test "a hidden path is called hidden, even if it's also reshaped or cloned" {
+  body = each(
+    "<mask transform='scale(2)'>{original()}</mask>",
+    "<mask>{original()}</mask><use href='#leaf'/>",
+    "{definition()}<mask><use href='#leaf'/><use href='#leaf'/></mask>",
+  )
+  expect is_refused_as_hidden(body)
+}
+
+test "a path that's both shown and used as a clip is still a cloned one" {
+  svg = "<svg>{definition()}<use href='#leaf'/><clipPath><use href='#leaf'/></clipPath></svg>"
+  expect only_path(svg) fails Problem.cloned
+}
+
+test "a path is read, whatever is hidden beside it" {
+  other = hide("<circle r='1'/>")
+  expect only_path("<svg>{other}{shown_under("")}{other}</svg>").text == triangle
+}
+
+test "a visible path is read, though it has a clip or a mask, or a style sheet may hide it" {
+  attributes = each(
+    "clip-path='url(#a)' mask='url(#b)' marker-end='url(#c)' fill='url(#d)'",
+    "display='none' style='display:inline'",
+    "style='display:none; display:block; /* ;display:none; */'",
+    "style='font-display:none' inkscape:display='none'",
+  )
+
+  shown = each("<path {attributes} d='{triangle}'/>", "<g {attributes}>{original()}</g>")
+  expect only_path("<svg><style>path\{display:none}</style>{shown}</svg>").text == triangle
+}
+
+test "a definition isn't taken for unused because of how its link is spelled" {
+  link = each("ns1:href='#leaf'", "href=' #leaf '", "xlink:href='#other' href='#leaf'")
+  expect only_path("<svg>{definition()}<use {link}/></svg>").text == triangle
+}

@@ -45,3 +45,12 @@ awk 'BEGIN {
   print "</svg>"
 }' > deep.svg
 timeout 20 "$PROGRAM" deep.svg 2>&1 | grep -q 'just one <path>'
+
+# So is one whose definition has many uses, all deep inside a hidden group.
+awk 'BEGIN {
+  print "<svg><defs><path id=\"p\" d=\"M0 0H1V1\"/></defs><g display=\"none\">"
+  for (i = 0; i < 120000; i++) print "<g style=\"fill-rule:evenodd\">"
+  for (i = 0; i < 120000; i++) print "<use href=\"#p\"/></g>"
+  print "</g></svg>"
+}' > hidden.svg
+timeout 20 "$PROGRAM" hidden.svg 2>&1 | grep -q 'is hidden'
