@@ -1,8 +1,10 @@
 # Notes
 
 ## Open questions about the spec
-- Should an SVG's only path be refused if it's hidden, or is a clip, a mask or a marker? It's taken
-  as the outline, which is right for a photo that's clipped to a leaf, and wrong for a page's clip.
+- Should other ways of hiding a path be refused? One with `visibility="hidden"` or no opacity is still
+  read, and so is a definition whose `<use>` is itself in an unused definition.
+- Should a definition be read if it stands in a hidden element, but has a visible `<use>`? A browser
+  shows that, as with a `<symbol>` in `<svg style="display:none">`. We refuse it as hidden.
 - Should a list of points have to keep each pair on one line? It's read as a run of numbers, as a
   `<polygon>` is, so `x,y,z` rows or decimal commas give a wrong outline and not an error.
 
@@ -16,11 +18,13 @@
 7. My outline's file is never overwritten, as the files stand when the command starts. A link that's
    made during the run isn't covered.
 8. The cells that are scored are the ones that the picture shows as filled, under either fill rule.
+9. A refused file prints no picture, and leaves any file at `--out` as it was.
 
 ## Other rules that a user would notice
 - The outline is centered in a frame that's 100 wide, and its longer side fills it. y runs down.
 - Every subpath is closed.
-- Within one `style`, the last value counts. `!important` makes no difference, there or in a sheet.
+- For `display`, as for `fill-rule`, an element's `style` beats its attribute, and the last value in
+  a `style` counts. `!important` makes no difference.
 - A definition takes its fill rule from itself and the groups up to the one that its `<use>` names,
   and then from that `<use>`. What's further out where it stands, such as `<defs>`, doesn't count.
 - The picture's positions are rounded to a thousandth of the ruler's unit, after the cells are
@@ -31,7 +35,9 @@
   refused, and so is a path under any transform but `translate`. CSS counts too, with its `scale`,
   `rotate`, `offset`, `offset-path` and `d`. Each rule of a `<style>` is taken to apply to the path,
   whatever its selector. Style sheets in other files and a doctype's entities aren't read.
-- A path that a `<use>` repeats is refused. One in `<defs>` or a `<symbol>` may have a single `<use>`.
+- A path that a `<use>` repeats is refused. One in `<defs>` or a `<symbol>` needs just one `<use>`.
+  A `<use>` names it by `href`, with any prefix or none, and `%` escapes aren't decoded there.
+- A path that's hidden is called that, even if it's also transformed or repeated.
 - A viewport with `preserveAspectRatio="none"` is refused if it stretches the path by more than 1%,
   or if it's inside another and has no size of its own.
 - An SVG that lacks its closing `</svg>` is refused.

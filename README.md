@@ -24,6 +24,11 @@ first `evenodd` or `nonzero` that's found:
 
 Otherwise, and for bare path data or points, it's nonzero: a hole has to run the other way round.
 
+An SVG is refused if its path is hidden: if it's in a `<clipPath>`, `<mask>`, `<marker>` or
+`<pattern>`, or has `display` set to `none`, on itself or on an element around it. So is a definition
+that has no `<use>`, or a hidden one. That goes for a photo that's clipped to a leaf too. Style sheets
+aren't consulted for `display`, so one can hide a path unnoticed.
+
 ## Options
 | Option | Default | What it sets |
 |-|-|-|
@@ -75,6 +80,8 @@ Proved for every input, unless the run panics or runs out of memory:
   printing to anything but a terminal, though there the command goes on if the system can't tell.
   It asks before the search, so this doesn't cover a file that's moved or linked meanwhile. Nor does
   it cover standard error, or your shell's `>`, which empties a file before the command starts.
+- Nothing is printed or saved as a picture unless the outline was read without being refused. Which
+  files are refused is only tested.
 
 Checked when the command starts: every scale is above 0 and below 1.
 

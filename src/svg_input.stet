@@ -12,6 +12,7 @@ const max_stretch = 0.01
 pub table Problem | message: LogLine {
   cut_short       | "the SVG file is cut short"
   not_one_path    | "an SVG file has to have just one <path> or <polygon>, so combine yours into one"
+  hidden          | "the SVG file's only path is hidden, or is a clip, mask, marker, pattern or unused definition"
   cloned          | "the outline is repeated by a <use>, so unlink the clones and combine them into one path"
   transformed     | "the outline has a transform, so apply that to its points first"
 }
@@ -20,7 +21,9 @@ pub Problem is Shown {
   fn text(self) -> LogLine { @message }
 }
 
-data Element { tag: html.Tag, parent: Size? }
+// An element is hidden by its own tag, or by that of any element around it.
+data Element { tag: html.Tag, parent: Size?, is_hidden: Bool }
+
 data Document { elements: List<Element>, style_sheets: Text }
 
 // The text is a path's data or a polygon's points.
@@ -30,6 +33,7 @@ pub fn only_path(svg: Str) -> FilledPath {
   document = read_document(svg)
   [path] = document.elements.filter(element => element.tag.name is "path" | "polygon")
     else fail Problem.not_one_path
+  if not document.shows(path) { fail Problem.hidden }
 
   // Selectors aren't matched, so any rule of a style sheet is taken to apply to the path.
   if document.tags_that_place(path).any(changes_shape) or css_changes_shape(document.style_sheets) {
@@ -52,7 +56,8 @@ fn read_document(svg: Str) -> Document {
   var open: Size? = none
   for token in tokens {
     if token is :start(tag) {
-      elements.push(Element { tag, parent: open })
+      is_hidden = (open is some(at) and elements[at].is_hidden) or hides(tag)
+      elements.push(Element { tag, parent: open, is_hidden })
       if not tag.is_self_closing { open = elements.size - 1 }
     } else if open is some(at) {
       if token is :text(text) and elements[at].tag.name == "style" { style_sheets.add(text) }
@@ -61,6 +66,20 @@ fn read_document(svg: Str) -> Document {
   }
 
   Document { elements, style_sheets }
+}
+
+fn hides(tag: html.Tag) -> Bool {
+  tag.name is "clippath" | "mask" | "marker" | "pattern"
+    or values_on(tag, "display").first() is some("none")
+}
+
+// A definition is only shown by a <use>, which can draw a <symbol> but not a <defs>.
+fn Document.shows(self, path: Element) -> Bool {
+  if path.is_hidden { return false }
+  tags = @ancestry(path)
+  holder = tags.find_where(holds_definitions) else return true
+  definition = tags[..=holder].filter(tag => tag.name != "defs")
+  @clones_of(definition).any(clone => not clone.is_hidden)
 }
 
 // Returns the tags that decide how the path is shown, and fails if it's shown more than once. A
@@ -99,11 +118,12 @@ fn Document.clones_of(self, originals: [html.Tag]) -> List<Element> {
   @elements.filter(element => used_id(element.tag) is some(id) and ids.has(id))
 }
 
-// Returns the id of the element that a <use> shows.
+// Returns the id of the element that a <use> shows. A file may give XLink any prefix.
 fn used_id(tag: html.Tag) -> Str? {
   if tag.name != "use" { return none }
-  link = try (tag.get("href") else tag.get("xlink:href"))
-  link.strip_prefix("#")
+  if tag.get("href") is some(link) { return link.trim().strip_prefix("#") }
+  at = try tag.attributes.find_where(((name, _)) => name.ends_with(":href"))
+  tag.attributes[at].1.trim().strip_prefix("#")
 }
 
 // Returns an element's tag, and those of all that it's inside.

@@ -280,3 +280,7 @@ test "a definition isn't taken for unused because of how its link is spelled" {
   link = each("ns1:href='#leaf'", "href=' #leaf '", "xlink:href='#other' href='#leaf'")
   expect only_path("<svg>{definition()}<use {link}/></svg>").text == triangle
 }
+
+test "nor does a clone go unnoticed because of that" {
+  expect only_path("<svg>{original()}<use ns1:href=' #leaf'/></svg>") fails Problem.cloned
+}
