@@ -347,3 +347,10 @@ test "a path that can't be seen doesn't become the leaf" with scenarios {
   )
   with_tool(() => { expect refusal_of(sketch).contains("hidden") })
 }
+
+test "rows of three numbers aren't read as pairs" with scenarios {
+  with_tool(() => {
+    message = refusal_of("# x,y,z\n5,10,0\n0,5,0\n5,0,0\n10,5,0\n")
+    expect message.contains("pairs") and message.contains("line 2,")
+  })
+}
