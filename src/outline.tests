@@ -1,3 +1,5 @@
+import scan
+
 const triangle = "M0 8 L2 0 L4 8"
 
 test "the outline is centered in the frame, and its longer side fills it" {
@@ -81,4 +83,61 @@ test "a circle stays round, to within a twentieth of a grid cell" {
   for at in 1..ring.size {
     expect ((ring[at - 1].mix(ring[at], 0.5) - 50.0).length() - 50.0).abs() < 0.03
   }
+}
+
+// Lays the numbers out with this many on each line.
+fn in_lines(numbers: [Text], counts: [Int]) -> Text {
+  (comma, has_last_comma) = (each(",", " ", " ,\t", ""), each(false, true))
+  line_end = each("\n", "\r\n", "\r", " # M 1,2,3\n")
+  var lines = List<Text>(), used = 0
+  for count in counts {
+    line = numbers[used..used + count].join(comma)
+    lines.push(if count > 0 and has_last_comma { line + comma } else { line })
+    used += count
+  }
+
+  lines.join(line_end)
+}
+
+// Each has a sign, so they can run together.
+fn spelled_numbers(count: Int) -> List<Text> {
+  List.filled_by(count, at => ["+{at}", "-{at}.5", "+.{at}e1", "-{at}E-1", "+{at}."][at % 5])
+}
+
+type PerLine = Int where 0 <= it <= 5
+type Counts = List<PerLine> where it.size <= 6
+
+test "points are read just if every line has whole pairs, or else the first that hasn't is named" (
+  more: Counts,
+) {
+  counts = more.map(count => Int(count)) + [4]
+  numbers = spelled_numbers(counts.sum())
+  text = in_lines(numbers, counts)
+  if counts.find_where(count => count % 2 == 1) is some(odd) {
+    _ = parse(text) catch scan.ParseError(error) {
+      expect error.line == odd + 1 and error.message.contains("pairs")
+      return
+    }
+
+    panic("it should have been refused")
+  }
+
+  expect parse(text) == parse("M" + numbers.join(" "))
+}
+
+test "path data with a command, and anything in an SVG, may break its lines anywhere" {
+  numbers = spelled_numbers(8)
+  first = each(0..=8)
+  broken = in_lines(numbers, [first, 8 - first])
+  text = each(
+    "M{broken}",
+    "{broken}\nz",
+    "<svg><polygon points='{broken}'/></svg>",
+    "<svg><path d='{broken}'/></svg>",
+  )
+  expect parse(text) == parse("M" + numbers.join(" "))
+}
+
+test "a file with more than numbers in it has its own mistake reported" {
+  expect parse("1,2,3\n4,5,6\nend") fails scan.ParseError { line: 3, column: 1, .. }
 }
