@@ -5,8 +5,6 @@
   read, and so is a definition whose `<use>` is itself in an unused definition.
 - Should a definition be read if it stands in a hidden element, but has a visible `<use>`? A browser
   shows that, as with a `<symbol>` in `<svg style="display:none">`. We refuse it as hidden.
-- Should a list of points have to keep each pair on one line? It's read as a run of numbers, as a
-  `<polygon>` is, so `x,y,z` rows or decimal commas give a wrong outline and not an error.
 
 ## Rules that must always hold
 1. Every placement makes the shape smaller, so the ornament always stops growing.

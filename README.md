@@ -15,6 +15,10 @@ the ornament on the right.
 The file may be an SVG with one `<path>` or `<polygon>`, bare SVG path data, or a list of `x,y`
 points, in any units. Its first point is its *foot*, so start drawing at the bottom of the stalk.
 
+In a file of only numbers and comments, each line has to hold whole pairs, so `x,y,z` rows are
+refused. But decimal commas or four columns can't be told from more points, and give a wrong outline.
+Path data with commands, and a `<polygon>`, may break their lines anywhere.
+
 An SVG's `fill-rule` decides where the holes are, in the score and in every shape. The rule is the
 first `evenodd` or `nonzero` that's found:
 1. On the path. On any one element, `style` beats the attribute.
@@ -80,19 +84,20 @@ Proved for every input, unless the run panics or runs out of memory:
   printing to anything but a terminal, though there the command goes on if the system can't tell.
   It asks before the search, so this doesn't cover a file that's moved or linked meanwhile. Nor does
   it cover standard error, or your shell's `>`, which empties a file before the command starts.
-- Nothing is printed or saved as a picture unless the outline was read without being refused. Which
-  files are refused is only tested.
+- No picture is printed or saved if the outline's file is refused. Which files are refused is only
+  tested.
 
 Checked when the command starts: every scale is above 0 and below 1.
 
 The proofs start from the options as they were read and stop at the list of shapes, and they take
 the geometry and the count of cells as given. So these are only tested:
-- Reading options, outlines and placements, and that the search gets your `--rounds` and `--seed`.
+- Reading options, outlines, fill rules and placements, and that the search gets your `--rounds` and
+  `--seed`.
 - The geometry of moving, turning and scaling, such as that a shape is drawn at its recorded size.
 - That shapes of one true size are divided together, which has a rare exception (see NOTES.md).
 - That the grid's cells are counted and scored rightly, against a model that visits every cell.
 - That the search finds a good fit. It needn't be the best one.
 - The SVG and the report. Tests read the SVG back, and compare its outline, holes, copies, dots and
   ornament with a slow model's, for the placements in the report. They count the reported score
-  afresh too.
+  afresh too, from the picture's own outline and under either fill rule.
 - That the SVG is what's printed or saved, and is saved whole or not at all.

@@ -31,6 +31,7 @@ pub fn parse(text: Str) -> Outline {
     path = svg_input.only_path(source)
     fit_to_frame(flatten(path_data.parse(path.text)), path.fill_rule)
   } else {
+    path_data.check_pairs(source)
     fit_to_frame(flatten(path_data.parse(source)), :nonzero)
   }
 }

@@ -6,12 +6,12 @@ import ./curves { Arc, Curve }
 import ./placement { Point }
 
 const digits = ascii_set("0123456789")
+const comments = scan.Comments { line: "#" }
 
 // Returns the curves of each subpath that draws something. A # begins a comment.
 pub fn parse(text: Str) -> List<List<Curve>> {
-  // The scanner only ends a line at LF.
-  lines = text.replace("\r\n", "\n").replace("\r", "\n")
-  var scanner = scan.new(lines, scan.Comments { line: "#" }), pen = Pen {}
+  lines = with_line_feeds(text)
+  var scanner = scan.new(lines, comments), pen = Pen {}
   var command: u8 = 'M'
   while scanner.skip_to_token() is some(next) {
     if "MLHVCSQTAZ".has(next.upper_ascii()) {
@@ -29,6 +29,27 @@ pub fn parse(text: Str) -> List<List<Curve>> {
   pen.move_to(pen.position)
   pen.finished
 }
+
+// Fails if the text has only numbers and comments, and a line has an odd count of numbers.
+pub fn check_pairs(text: Str) {
+  lines = with_line_feeds(text)
+  var scanner = scan.new(lines, comments), starts = List<Size>()
+  while scanner.skip_to_token() is not none {
+    starts.push(scanner.offset())
+    _ = read_number(edit scanner) catch _ { return }  // It's a command, or a mistake for `parse`.
+  }
+
+  for pair in starts.chunks(2) {
+    if pair is [x, y] and not lines[x..y].has('\n') { continue }
+    fail scanner.error_at(
+      pair[0],
+      "each line has to hold whole x,y pairs, but a number is left over",
+    )
+  }
+}
+
+// The scanner only ends a line at LF.
+fn with_line_feeds(text: Str) -> Text { text.replace("\r\n", "\n").replace("\r", "\n") }
 
 type Pen {
   finished: List<List<Curve>> = [],
