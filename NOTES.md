@@ -1,22 +1,27 @@
 # Notes
 
 ## Open questions about the spec
-- Should other ways of hiding a path be refused? One with `visibility="hidden"` or no opacity is still
-  read, and so is a definition whose `<use>` is itself in an unused definition.
-- Should a definition be read if it stands in a hidden element, but has a visible `<use>`? A browser
-  shows that, as with a `<symbol>` in `<svg style="display:none">`. We refuse it as hidden.
+None.
 
 ## Rules that must always hold
 1. Every placement makes the shape smaller, so the ornament always stops growing.
-2. A placement that I fixed stays exactly as I gave it.
-3. An adjustment is kept only if it raises the score that's counted on the grid.
+2. A placement that I fixed stays exactly as I gave it, in its numbers and its mirroring.
+3. An adjustment is kept only if it raises the score that's counted on the grid. A pair of twins
+   moves in one adjustment.
 4. The picture never has more shapes than I asked for.
-5. The collage has just as many copies as I asked for.
+5. The collage has just as many copies as I asked for, counting any twins that were added.
 6. The ornament is grown from the very placements that the collage shows.
 7. My outline's file is never overwritten, as the files stand when the command starts. A link that's
    made during the run isn't covered.
 8. The cells that are scored are the ones that the picture shows as filled, under either fill rule.
 9. A refused file prints no picture, and leaves any file at `--out` as it was.
+10. With `--symmetric`, every copy is a middle one or has its exact twin.
+11. Whatever grows from one twin grows from the other, mirrored about the axis, wherever `--shapes`
+    stops the growth.
+12. Without `--mirror` or `--symmetric`, no free copy is mirrored.
+13. `--mirror` never scores lower than the same command without it.
+14. Giving all of a report's placements back to `--fix`, with the other options the same, gives the
+    same picture.
 
 ## Other rules that a user would notice
 - The outline is centered in a frame that's 100 wide, and its longer side fills it. y runs down.
@@ -35,6 +40,8 @@
   whatever its selector. Style sheets in other files and a doctype's entities aren't read.
 - A path that a `<use>` repeats is refused. One in `<defs>` or a `<symbol>` needs just one `<use>`.
   A `<use>` names it by `href`, with any prefix or none, and `%` escapes aren't decoded there.
+- `visibility` and opacity hide nothing, and a `<use>` counts even if it's in an unused definition.
+- A definition that stands in a hidden element is refused, even if it has a visible `<use>`.
 - A path that's hidden is called that, even if it's also transformed or repeated.
 - A viewport with `preserveAspectRatio="none"` is refused if it stretches the path by more than 1%,
   or if it's inside another and has no size of its own.
@@ -45,9 +52,18 @@
   on a cell, and overlap once for each copy after the first.
 - The score is the cells covered, less the cells of spill, less the cells of overlap.
 - A placement with more than 6 decimal places is refused, and never rounded.
-- Copies are never mirrored or stretched.
+- Copies are never stretched. The `m` that mirrors one has to be in lower case.
+- A copy's center line is placed to a millionth of the ruler's unit, before its distance from the
+  axis is judged. A free middle copy's is right on the axis, so its X may have 6 decimal places.
+- A free pair never stands where its copies would count as middle ones.
+- Free middle copies are numbered before free pairs. A free pair's unmirrored copy comes first, and
+  its twin comes next.
+- A fixed copy is refused if its twin's X or turn would be beyond what a placement can hold, which is
+  about 9.2e12 either way.
 - A free copy's scale is at least 1 / (3 × √copies), to 3 places, unless `--max-scale` is lower.
-- The search climbs from 24 first guesses, and the best result wins.
+- The search climbs from 24 first guesses, and the best result wins. `--mirror` adds 24 climbs that
+  may mirror, which only win with a higher score. With `--symmetric`, each climb keeps the count of
+  middle copies that it began with.
 - `--shapes` counts the whole picture, with the silhouette and the collage's copies. The paper, the
   ruler and the numbered dots don't count, since a shape is a copy of the outline.
 - `--shapes` has to be at least 2 more than `--copies`, for the silhouette and one shape of ornament.
