@@ -33,6 +33,10 @@ An SVG is refused if its path is hidden: if it's in a `<clipPath>`, `<mask>`, `<
 that has no `<use>`, or a hidden one. That goes for a photo that's clipped to a leaf too. Style sheets
 aren't consulted for `display`, so one can hide a path unnoticed.
 
+That has two more limits. `visibility`, opacity and a `<use>` in an unused definition hide nothing,
+so such a path is read though it can't be seen. And a definition inside a hidden element is refused,
+though a browser shows it through a visible `<use>`, as with a sprite sheet.
+
 ## Options
 | Option | Default | What it sets |
 |-|-|-|

@@ -284,3 +284,17 @@ test "a definition isn't taken for unused because of how its link is spelled" {
 test "nor does a clone go unnoticed because of that" {
   expect only_path("<svg>{original()}<use ns1:href=' #leaf'/></svg>") fails Problem.cloned
 }
+
+test "visibility, opacity and a <use> in an unused definition hide nothing" {
+  body = each(
+    "<path visibility='hidden' d='{triangle}'/>",
+    "<g style='opacity:0'>{original()}</g>",
+    "{definition()}<defs><use href='#leaf'/></defs>",
+  )
+  expect only_path("<svg>{body}</svg>").text == triangle
+}
+
+test "a symbol in a hidden sprite sheet is refused, though its <use> is visible" {
+  sheet = "<svg style='display:none'><symbol id='sprite'>{original()}</symbol></svg>"
+  expect is_refused_as_hidden("{sheet}<use href='#sprite'/>")
+}
