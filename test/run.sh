@@ -37,6 +37,18 @@ expect_exit 0 "$PROGRAM" leaf -o default.svg
 expect_exit 0 "$PROGRAM" leaf --copies 5 --shapes 1200 --max-scale 0.7 --rounds 1500 --seed 1
 cmp out default.svg
 
+# An old command still gives its old picture and report, byte for byte.
+expect_checksum() {
+  expected_sum=$1
+  shift
+  expect_exit 0 "$PROGRAM" "$@"
+  cat out err | cksum > sum
+  expect_text sum "$expected_sum"
+}
+
+expect_checksum '58893413 139387' leaf
+expect_checksum '110002471 135313' leaf -n 4 --fix 48,71,4,0.7 --fix 52,71,-4,0.7 --seed 3 --rounds 50
+
 expect_exit 2 "$PROGRAM" missing
 expect_text err 'no such file or folder'
 
