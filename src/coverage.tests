@@ -44,13 +44,15 @@ test "by the even-odd rule, a ring that's drawn twice holds nothing" {
 // The corners are random, so the rings cross themselves and each other.
 test "the counts match a model that visits every cell" {
   var rng = random.new(each(0..12))
+  mirrored_count = each(0, 2)
   rings = List.filled_by(2, _ => "M" + List.filled_by(10, _ => "{rng.float()}").join(" "))
   grid = grid_of(rings.join(" "))
-  placements = List.filled_by(3, _ => Placement {
+  placements = List.filled_by(3, at => Placement {
     x: placement.Number.units(rng.below(100_000_000)),
     y: placement.Number.units(rng.below(100_000_000)),
     turn: placement.Number.units(rng.between(-400_000_000, 400_000_000)),
     scale: placement.Number.units(rng.between(300_000, 700_000)),
+    is_mirrored: at < mirrored_count,
   })
 
   expect count(placements.map(placed => grid.footprint(placed)))

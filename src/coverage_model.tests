@@ -47,7 +47,8 @@ fn undo(placed: Placement, foot: Point, point: Point) -> Point {
   away = (point - vec2(F64(placed.x), F64(placed.y))) / F64(placed.scale)
   angle = F64(placed.turn).to_radians()
   (sin, cos) = (angle.sin(), angle.cos())
-  foot + vec2(away.x * cos + away.y * sin, away.y * cos - away.x * sin)
+  (right, down) = (away.x * cos + away.y * sin, away.y * cos - away.x * sin)
+  foot + vec2(if placed.is_mirrored { -right } else { right }, down)
 }
 
 fn holds(rings: [List<Point>], rule: Str, point: Point) -> Bool {

@@ -16,7 +16,7 @@ data Options {
   outline: cli.File,       // SVG path data, a list of points, or an SVG file with one path
   out: cli.File?,          // save the picture here, and don't print it
   copies: Copies = 5,      // how many copies the collage has, with the fixed ones
-  fixed: List<Placement>,  // fix a copy, with its first point at X,Y on the collage's ruler
+  fixed: List<Placement>,  // fix a copy, with its first point at X,Y on the ruler; m mirrors it
   shapes: Int = 1200,      // the most shapes that the picture may have
   max_scale: Scale = 0.7,  // the largest that a copy may be, unless it's fixed
   rounds: Size = 1500,     // how many times to try adjusting each copy
@@ -29,7 +29,7 @@ Options is cli.Cli {
   outline as "OUTLINE"
   out as "-o --out"
   copies as "-n --copies"
-  fixed as "--fix X,Y,TURN,SCALE"
+  fixed as "--fix X,Y,TURN,SCALE[,m]"
 }
 
 fn design(grid: Grid, options: Options) -> (Collage, Drawing) {

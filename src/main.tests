@@ -19,6 +19,8 @@ const holed_leaf_rings: List<List<Point>> = [
   [vec2(83.0, 71.0), vec2(90.0, 92.0), vec2(72.0, 88.0)],
 ]
 
+const kite = "41.3,97.1\n8.2,60.7\n71.9,1.3\n80.6,66.2\n"
+
 // The square again, as a drawing program might save it.
 const square_svg = """
   <?xml version="1.0" encoding="UTF-8" standalone="no"?>
@@ -48,6 +50,7 @@ fn with_tool(scene: fn()) {
       ("broken", "M0 0 L1"),
       ("blank", ""),
       ("leaf", holed_leaf),
+      ("kite", kite),
     ],
     scene,
   )
@@ -197,12 +200,13 @@ test "the picture shows the very outline and placements that were scored" with s
 
 // With so few scales, shapes often tie for the largest.
 type Tenths = Int where 1 <= it <= 9
-type Fixes = List<(i8, i8, i16, Tenths)> where 1 <= it.size <= 4
+type Fixes = List<(i8, i8, i16, Tenths, Bool)> where 1 <= it.size <= 4
 
 test "any fixed placements grow into the model's ornament" (fixes: Fixes, spare: u8)
     with scenarios {
-  fixed = fixes.map(((x, y, turn, tenths)) => {
-    Placement.read("{x},{y},{turn},0.{tenths}") else panic("it's valid")
+  fixed = fixes.map(((x, y, turn, tenths, is_mirrored)) => {
+    Placement.read("{x},{y},{turn},0.{tenths}{if is_mirrored { ",m" } else { "" }}")
+      else panic("it's valid")
   })
 
   options = "-n {fixed.size} " + fixed.map(placed => "--fix={placed}").join(" ")
@@ -231,8 +235,8 @@ test "a mistake is explained, and nothing is written" with scenarios {
       "there are more --fix placements than --copies (see --help)",
     ),
     (
-      "square --fix 0,0,0,1",
-      "--fix has to be X,Y,TURN,SCALE, with at most 6 decimal places and a scale above 0 and below 1 (see --help)",
+      "square --fix {each("0,0,0,1", "44,88,35,0.6,x")}",
+      "--fix has to be X,Y,TURN,SCALE[,m], with at most 6 decimal places and a scale above 0 and below 1 (see --help)",
     ),
   )
   with_tool(() => {
@@ -308,10 +312,10 @@ fn tangle(seed: Int) -> Text {
 }
 
 test "the cells that are scored are those that the picture fills, by either rule" with scenarios {
-  (rule, seed) = (each("nonzero", "evenodd"), each(0..4))
+  (rule, seed, ending) = (each("nonzero", "evenodd"), each(0..4), each("", ",m"))
   with_tool(() => {
     write_file("tangle.svg", "<svg><path fill-rule='{rule}' d='{tangle(seed)}'/></svg>")
-    run = run_command("tangle.svg -n 3 --fix 9.3,41.7,17,0.6 --rounds 3 --shapes 20")
+    run = run_command("tangle.svg -n 3 --fix 9.3,41.7,17,0.6{ending} --rounds 3 --shapes 20")
     page = read_page(run.stdout)
     expect page.fill_rules.keys() == [rule]
     expect page.washes.size > 0 and page.leaves.size > 0
@@ -352,5 +356,22 @@ test "rows of three numbers aren't read as pairs" with scenarios {
   with_tool(() => {
     message = refusal_of("# x,y,z\n5,10,0\n0,5,0\n5,0,0\n10,5,0\n")
     expect message.contains("pairs") and message.contains("line 2,")
+  })
+}
+
+// Returns the report of a command that has to succeed.
+fn report_of(arguments: Str) -> Text {
+  run = run_command("{arguments} -o out.svg")
+  expect run.exit_code == 0 and run.stdout == ""
+  run.stderr
+}
+
+test "a mirrored copy is scored as it's drawn, with its holes" with scenarios {
+  with_tool(() => {
+    expect report_of("kite -n 1 --fix 44,88,35,0.6,m")
+      .starts_with("copy 1: 44,88,35,0.6,m (fixed)\nscore 3537:")
+
+    write_file("window", "M0,10 0,0 10,0 10,10Z M1,5 1,9 4,9 4,5Z\n")
+    expect report_of("window -n 1 --fix 55,100,0,0.5,m").contains("2880")
   })
 }

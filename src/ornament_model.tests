@@ -35,6 +35,7 @@ fn is_smaller(size: F64, other: F64) -> Bool { size < other * (1.0 - 1e-12) }
 pub fn follow(route: [Placement], foot: Point, point: Point) -> Point {
   var moved = point
   for placed in reverse route {
+    if placed.is_mirrored { moved.x = 2.0 * foot.x - moved.x }
     away = (moved - foot) * F64(placed.scale)
     angle = F64(placed.turn).to_radians()
     (sin, cos) = (angle.sin(), angle.cos())

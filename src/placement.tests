@@ -10,6 +10,16 @@ test "a placement is refused sooner than rounded or guessed at" {
     is none
 }
 
+expect Placement.read("1,2,3,0.5, m")
+  == Placement { x: 1, y: 2, turn: 3, scale: 0.5, is_mirrored: true }
+
+expect "{Placement { x: 1, y: 2, turn: 3, scale: 0.5, is_mirrored: true }}" == "1,2,3,0.5,m"
+
+test "only an m may follow the four numbers" {
+  expect Placement.read("1,2,3,0.5,{each("", "x", "M", "mm", "m,", "m,m", "4,m")}") is none
+  expect Placement.read(each("m", ",m", "1,2,0.5,m", "1,2,3,0.5m")) is none
+}
+
 test "a printed placement reads back the same" (placement: Placement) {
   expect Placement.read("{placement}") == placement
 }
@@ -20,9 +30,25 @@ test "a copy stands on its position, and turns clockwise" {
   expect transform.apply(vec2(50.0, 0.0)) == vec2(70.0, 30.0)
 }
 
+test "a mirrored copy is flipped about its foot before it's turned" {
+  placed = Placement { x: 20, y: 30, turn: 90, scale: 0.5, is_mirrored: true }
+  transform = placed.transform(vec2(40.0, 100.0))
+  expect transform.apply(vec2(40.0, 100.0)) == vec2(20.0, 30.0)
+  expect transform.apply(vec2(60.0, 0.0)) == vec2(70.0, 20.0)
+}
+
 test "joined transforms act as one after the other" {
-  outer = Placement { x: 20, y: 30, turn: 90, scale: 0.5 }.transform(vec2(50.0, 100.0))
-  inner = Placement { x: 8, y: 4, turn: 180, scale: 0.25 }.transform(vec2(50.0, 100.0))
+  foot = vec2(50.0, 100.0)
+  outer =
+    Placement { x: 20, y: 30, turn: 90, scale: 0.5, is_mirrored: each(false, true) }.transform(foot)
+  inner = Placement {
+    x: 8,
+    y: 4,
+    turn: each(180, 90),
+    scale: 0.25,
+    is_mirrored: each(false, true),
+  }.transform(foot)
+
   point = vec2(10.0, 70.0)
   expect outer.after(inner).apply(point) == outer.apply(inner.apply(point))
 }

@@ -121,7 +121,8 @@ fn point_text(point: Point) -> Text { "{number(point.x, 3)},{number(point.y, 3)}
 
 fn matrix(transform: Transform) -> Text {
   axis = transform.axis
-  linear = [axis.x, axis.y, -axis.y, axis.x].map(entry => number(entry, 6)).join(",")
+  across = if transform.is_mirrored { -axis } else { axis }
+  linear = [across.x, across.y, -axis.y, axis.x].map(entry => number(entry, 6)).join(",")
   "matrix({linear},{point_text(transform.origin)})"
 }
 

@@ -13,6 +13,7 @@ fn stamp(text: Str) -> Stamp {
 
 expect path_text(triangle()) == "M25,100 50,0 75,100Z"
 expect matrix(stamp("20,30,90,0.5").transform) == "matrix(0,0.5,-0.5,0,70,17.5)"
+expect matrix(stamp("20,30,90,0.5,m").transform) == "matrix(0,-0.5,-0.5,0,70,42.5)"
 
 test "a panel shows the whole frame, and zooms out for a copy that leaves it" {
   panel = Panel { center: vec2(200.0, 200.0), size: 400.0 }

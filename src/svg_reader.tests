@@ -3,7 +3,7 @@ import html
 import vectors { vec2 }
 import ./placement { Point }
 
-// An SVG transform. Unlike a Transform, it could mirror or stretch.
+// An SVG transform. Unlike a Transform, it could stretch.
 pub data Matrix { x_axis: Point, y_axis: Point, origin: Point }
 
 const unmoved = Matrix { x_axis: vec2(1.0, 0.0), y_axis: vec2(0.0, 1.0), origin: vec2(0.0, 0.0) }
