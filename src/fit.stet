@@ -11,12 +11,16 @@ const climbs = 24
 
 pub type Copies = Int where 1 <= it <= 1 << 56  // This is a Size, without 0.
 
+// Whether the search may mirror free copies.
+pub type Mode = plain | mirror
+
 pub data Request {
   copies: Copies,
   fixed: List<Placement>,
   max_scale: Scale,  // This only limits the free copies.
   rounds: Size,      // In each round, a climb tries one adjustment of each free copy.
   seed: Int,
+  mode: Mode = :plain,
 } where fixed.size <= copies
 
 fn Request.free_count(self) -> Size { @copies - @fixed.size }
@@ -25,10 +29,38 @@ fn Request.free_count(self) -> Size { @copies - @fixed.size }
 pub spec fn Request.is_met_by(self, collage: Collage) -> Bool {
   collage.placements.size == @copies
     and collage.fixed() == @fixed
-    and every at in @fixed.size..@copies { collage.placements[at].scale <= @max_scale }
+    and every at in @fixed.size..@copies { @allows(collage.placements[at]) }
+}
+
+// Whether a free copy may be placed like this.
+spec fn Request.allows(self, placed: Placement) -> Bool {
+  placed.scale <= @max_scale and match @mode {
+    :plain => not placed.is_mirrored
+    :mirror => true
+  }
 }
 
 pub fn best_collage(grid: Grid, request: Request) -> Collage {
+  from grid
+  claim request.is_met_by(result) and identical(result.grid, grid)
+  claim result.score() >= highest_peak(grid, request).score()
+
+  found = highest_peak(grid, request)
+  if request.mode is not :mirror { return found }
+
+  // With more freedom, a climb may still end lower, so the plain search is run as well.
+  plain = highest_peak(grid, Request { ..request, mode: :plain })
+  if found.score() > plain.score() { found } else { plain }
+}
+
+pub proof fn mirroring_never_scores_lower(grid: Grid, request: Request) {
+  require request.mode is :mirror
+
+  claim best_collage(grid, request).score()
+    >= best_collage(grid, Request { ..request, mode: :plain }).score()
+}
+
+fn highest_peak(grid: Grid, request: Request) -> Collage {
   from grid
   claim request.is_met_by(result) and identical(result.grid, grid)
 
@@ -72,17 +104,28 @@ fn climb(grid: Grid, request: Request, proposer: Proposer, number: Int) -> Colla
         == round * request.free_count() + index - request.fixed.size
       invariant request.is_met_by(collage) and is_uphill_from(start, collage)
 
-      proposed = if rng.chance(0.1) {
-        proposer.afresh(edit rng)
-      } else {
-        proposer.near(collage.placements[index], edit rng)
-      }
-
-      collage.adjust(index, proposed)
+      collage.adjust(index, propose(request, proposer, collage.placements[index], edit rng))
     }
   }
 
   collage
+}
+
+// Returns another place to try for a free copy.
+fn propose(request: Request, proposer: Proposer, placed: Placement, edit rng: Rng) -> Placement {
+  proved require proposer.max_scale == request.max_scale
+  claim if request.allows(placed) { request.allows(result) }
+
+  is_fresh = rng.chance(0.1)
+  guess = if is_fresh { proposer.afresh(edit rng) } else { proposer.near(placed, edit rng) }
+  match request.mode {
+    :plain => guess
+    :mirror => if rng.chance(if is_fresh { 0.5 } else { 0.1 }) {
+      proposer.flipped(guess)
+    } else {
+      guess
+    }
+  }
 }
 
 // Returns where a climb starts, and the random numbers that it goes on with.
@@ -92,10 +135,15 @@ fn first_guess(grid: Grid, request: Request, proposer: Proposer, number: Int) ->
   claim request.is_met_by(result.0) and identical(result.0.grid, grid)
 
   var rng = random.stream(request.seed, number)
-  free = if number % 2 == 0 {
+  guesses = if number % 2 == 0 {
     proposer.frond(request.free_count(), edit rng)
   } else {
     proposer.scatter(request.free_count(), edit rng)
+  }
+
+  free = match request.mode {
+    :plain => guesses
+    :mirror => guesses.map(guess => if rng.chance(0.5) { proposer.flipped(guess) } else { guess })
   }
 
   (Collage(grid, request.fixed, free), rng)

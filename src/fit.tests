@@ -18,7 +18,7 @@ test "the search finds the corner that the fixed copies leave bare" {
 
 test "the coverage that's reported is that of the placements that were found" {
   grid = triangle()
-  found = best_collage(grid, Request { ..quick, seed: each(1..4) })
+  found = best_collage(grid, Request { ..quick, seed: each(1..4), mode: each(Mode.all) })
   expect found.coverage
     == coverage_model.count(grid.outline.rings, "nonzero", found.placements, margin: 160)
 }
@@ -31,14 +31,14 @@ test "more rounds never give a lower score" {
 
 test "a fixed copy stays put, even where it only does harm" {
   grid = triangle()
-  stray = Placement { x: -500.000001, y: 3, turn: 725, scale: 0.95 }
-  found = best_collage(grid, Request { ..quick, fixed: [stray] })
+  stray = Placement { x: -500.000001, y: 3, turn: 725, scale: 0.95, is_mirrored: each(false, true) }
+  found = best_collage(grid, Request { ..quick, fixed: [stray], mode: each(Mode.all) })
   expect found.placements.size == 3 and found.placements[0] == stray
 }
 
 test "free copies keep to even the smallest limit on their scale" {
   grid = triangle()
-  found = best_collage(grid, Request { ..quick, max_scale: 0.000001 })
+  found = best_collage(grid, Request { ..quick, max_scale: 0.000001, mode: each(Mode.all) })
   expect found.placements.all(placed => placed.scale == 0.000001)
 }
 
@@ -67,4 +67,12 @@ test "the search climbs from 24 different first guesses" {
   guesses =
     List.filled_by(climbs, number => "{first_guess(grid, quick, proposer, number).0.placements}")
   expect Set.of(guesses).size == 24
+}
+
+test "mirroring never lowers the score, and a plain search mirrors no free copy" {
+  grid = triangle()
+  request = Request { ..quick, seed: each(1..6), rounds: each(0, 5) }
+  plain = best_collage(grid, request)
+  expect plain.placements.all(placed => not placed.is_mirrored)
+  expect best_collage(grid, Request { ..request, mode: :mirror }).score() >= plain.score()
 }

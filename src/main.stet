@@ -21,6 +21,7 @@ data Options {
   max_scale: Scale = 0.7,  // the largest that a copy may be, unless it's fixed
   rounds: Size = 1500,     // how many times to try adjusting each copy
   seed: Int = 1,           // another seed gives another fit
+  mirror: Bool,            // let the search mirror free copies
 }
   where fixed.size <= copies, "there are more --fix placements than --copies",
     drawing.has_room(shapes, copies), "--shapes has to be at least 2 more than --copies"
@@ -40,6 +41,7 @@ fn design(grid: Grid, options: Options) -> (Collage, Drawing) {
   claim result.1.copies.size == options.copies
   claim every at in options.fixed.size..options.copies {
     result.0.placements[at].scale <= options.max_scale
+      and (options.mirror or not result.0.placements[at].is_mirrored)
   }
 
   claim every at, fixed in options.fixed {
@@ -48,7 +50,8 @@ fn design(grid: Grid, options: Options) -> (Collage, Drawing) {
   }
 
   Options { copies, fixed, max_scale, rounds, seed, .. } = options
-  found = fit.best_collage(grid, fit.Request { copies, fixed, max_scale, rounds, seed })
+  mode: fit.Mode = if options.mirror { :mirror } else { :plain }
+  found = fit.best_collage(grid, fit.Request { copies, fixed, max_scale, rounds, seed, mode })
   picture = drawing.draw(found, options.shapes)
   (found, picture)
 }

@@ -235,7 +235,7 @@ test "a mistake is explained, and nothing is written" with scenarios {
       "there are more --fix placements than --copies (see --help)",
     ),
     (
-      "square --fix {each("0,0,0,1", "44,88,35,0.6,x")}",
+      "square {each("--fix 0,0,0,1", "--mirror --fix 44,88,35,0.6,x")}",
       "--fix has to be X,Y,TURN,SCALE[,m], with at most 6 decimal places and a scale above 0 and below 1 (see --help)",
     ),
   )
@@ -374,4 +374,20 @@ test "a mirrored copy is scored as it's drawn, with its holes" with scenarios {
     write_file("window", "M0,10 0,0 10,0 10,10Z M1,5 1,9 4,9 4,5Z\n")
     expect report_of("window -n 1 --fix 55,100,0,0.5,m").contains("2880")
   })
+}
+
+// A right triangle's altitude cuts it into two mirror images of itself, and here one is fixed.
+test "--mirror fills a gap that only a flipped copy fits" with scenarios {
+  with_tool(() => {
+    write_file("wedge", "4,0 0,3 0,0")
+    command = "wedge -n 2 --fix 0,12.5,53.13,0.6,m --max-scale 0.8 --rounds 150 --shapes 9"
+    expect not report_of(command).contains(",m\n")
+
+    mirrored = report_of("{command} --mirror")
+    expect mirrored.contains(",m\n") and score_in(mirrored) >= 9600 * 97 / 100
+  })
+}
+
+fn score_in(report: Str) -> Int {
+  report.cut_text("score ").1?.cut(':').0.to_int() else panic("a report has a score")
 }

@@ -4,7 +4,7 @@ import random { Rng }
 import vectors { vec2 }
 import extra/space
 import ./coverage { Grid }
-import ./placement { Number, Placement, Point, Scale }
+import ./placement { Number, Placement, Point, Scale, flip_if }
 
 pub type Proposer {
   pub readonly max_scale: Scale,
@@ -32,7 +32,8 @@ pub fn Proposer.new(grid: Grid, copies: Size, max_scale: Scale) -> Proposer {
 // Lays copies out as a fern does. The first carries on to the tip, and the others branch off the
 // midrib below it, to the left and right in turn.
 pub fn Proposer.frond(self, copies: Size, edit rng: Rng) -> List<Placement> {
-  claim result.size == copies and result.all(placed => placed.scale <= @max_scale)
+  claim result.size == copies
+  claim result.all(placed => placed.scale <= @max_scale and not placed.is_mirrored)
 
   lead = F64(@max_scale) * uniform(edit rng, 0.7, 1.0)
   midrib = (@tip - @foot) * (1.0 - lead)
@@ -47,9 +48,23 @@ pub fn Proposer.frond(self, copies: Size, edit rng: Rng) -> List<Placement> {
 
 // Drops copies at random, with sizes that would about share out the silhouette.
 pub fn Proposer.scatter(self, copies: Size, edit rng: Rng) -> List<Placement> {
-  claim result.size == copies and result.all(placed => placed.scale <= @max_scale)
+  claim result.size == copies
+  claim result.all(placed => placed.scale <= @max_scale and not placed.is_mirrored)
 
   List.filled_by(copies, _ => @anywhere(uniform(edit rng, 0.4, 1.1) / F64(copies).sqrt(), edit rng))
+}
+
+// Flips a copy over where it lies, about the line from its foot to its centroid.
+pub fn Proposer.flipped(self, placed: Placement) -> Placement {
+  claim result.scale <= @max_scale
+
+  stalk = @centroid - @foot
+  swing = space.signed_angle_between(
+    flip_if(not placed.is_mirrored, stalk),
+    flip_if(placed.is_mirrored, stalk),
+  )
+  turned = @rounded(placed.position(), F64(placed.turn) + swing.to_degrees(), F64(placed.scale))
+  Placement { ..turned, is_mirrored: not placed.is_mirrored }
 }
 
 // Starts a copy afresh. It may be of any size, since a copy that has been crowded out of the
@@ -63,7 +78,7 @@ fn Proposer.anywhere(self, scale: F64, edit rng: Rng) -> Placement {
   center = rng.choice(@cells) else panic("a grid has at least one cell")
   outward = space.signed_angle_between(@centroid - @foot, center - @foot).to_degrees()
   turn = outward + 40.0 * rng.normal()
-  @centered(center, turn, scale)
+  @centered(center, turn, scale, is_mirrored: false)
 }
 
 // Moves, turns and scales a copy by anything from a hair to a leap.
@@ -72,20 +87,20 @@ pub fn Proposer.near(self, placed: Placement, edit rng: Rng) -> Placement {
   shift = vec2(rng.normal(), rng.normal()) * 8.0 * boldness
   turn = F64(placed.turn) + 25.0 * boldness * rng.normal()
   scale = F64(placed.scale) * (0.25 * boldness * rng.normal()).exp()
-  @centered(placed.transform(@foot).apply(@centroid) + shift, turn, scale)
+  @centered(placed.transform(@foot).apply(@centroid) + shift, turn, scale, placed.is_mirrored)
 }
 
 // Places a copy by its centroid, since turning about that disturbs the fewest cells.
-fn Proposer.centered(self, center: Point, turn: F64, scale: F64) -> Placement {
-  to_foot = (@foot - @centroid).rotate(space.direction_from_degrees(turn))
-  @rounded(center + to_foot * @allowed(scale), turn, scale)
+fn Proposer.centered(self, center: Point, turn: F64, scale: F64, is_mirrored: Bool) -> Placement {
+  to_foot = flip_if(is_mirrored, @foot - @centroid).rotate(space.direction_from_degrees(turn))
+  Placement { ..@rounded(center + to_foot * @allowed(scale), turn, scale), is_mirrored }
 }
 
 fn Proposer.allowed(self, scale: F64) -> F64 { min(max(scale, @min_scale), F64(@max_scale)) }
 
 // Rounds a guess to numbers that are easy to type, and holds its scale to the allowed range.
 fn Proposer.rounded(self, position: Point, turn: F64, scale: F64) -> Placement {
-  claim result.scale <= @max_scale
+  claim result.scale <= @max_scale and not result.is_mirrored
 
   Placement {
     x: to_places(position.x, 1),

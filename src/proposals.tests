@@ -10,5 +10,17 @@ test "every kind of guess keeps to the floor on its scale, unless the limit is l
   guesses += proposer.scatter(copies, edit rng)
   guesses.push(proposer.afresh(edit rng))
   guesses.push(proposer.near(Placement { x: 50, y: 50, turn: 0, scale: 0.001 }, edit rng))
+  guesses.push(proposer.flipped(guesses[0]))
   expect guesses.map(guess => F64(guess.scale)).min() == floor
+}
+
+test "a copy that's flipped over keeps its foot and its centroid" {
+  grid = Grid.of(outline.parse("0,97 41,0 89,83")) else panic("it has an area")
+  proposer = Proposer(grid, 4, 0.7)
+  placed = Placement { x: 30, y: 70, turn: -25, scale: 0.5, is_mirrored: each(false, true) }
+  flipped = proposer.flipped(placed)
+  expect flipped.is_mirrored != placed.is_mirrored and flipped.position() == placed.position()
+
+  centroids = [placed, flipped].map(side => side.transform(proposer.foot).apply(proposer.centroid))
+  expect (centroids[0] - centroids[1]).length() < 0.05
 }
