@@ -2,15 +2,21 @@
 // its rules hold however a search chooses what to try.
 import ./coverage { Coverage, Footprint, Grid }
 import ./placement { Placement }
+import ./symmetry { Twins }
 
 pub type Collage {
   pub readonly grid: read Grid,
   pub readonly placements: List<Placement>,
   pub readonly fixed_count: Size,  // The fixed placements come first.
+  pub readonly twins: Twins,       // This is empty unless the collage is symmetric.
   pub readonly coverage: Coverage,
-  footprints: List<Footprint>,  // These are kept so that an adjustment only redraws one copy.
+  footprints: List<Footprint>,  // These are kept so that an adjustment only redraws what moves.
 }
   claim @fixed_count <= @placements.size
+
+  // Twins stay twins, and are both fixed or both free.
+  claim symmetry.are_paired(@placements, @twins) and splits_no_pair(@fixed_count, @twins)
+  claim every method { identical(@twins, old @twins) }
 
   // The coverage is always what a fresh count would give.
   claim @footprints == @placements.map(placed => @grid.footprint(placed))
@@ -22,43 +28,78 @@ pub type Collage {
     @placements == old @placements or @score() > (old self).score()
   }
 
-pub fn Collage.new(grid: Grid, fixed: [Placement], free: [Placement]) -> Collage {
+pub spec fn splits_no_pair(fixed_count: Int, twins: Twins) -> Bool {
+  every at, other in twins { (at < fixed_count) == (other < fixed_count) }
+}
+
+pub fn Collage.new(
+  grid: Grid,
+  fixed: [Placement],
+  free: [Placement],
+  twins: Twins = Twins(),
+) -> Collage {
   from grid
+  proved require symmetry.are_paired(fixed + free, twins) and splits_no_pair(fixed.size, twins)
   claim result.placements == fixed + free and result.fixed() == fixed
+  claim identical(result.twins, twins)
 
   placements = fixed + free
   footprints = placements.map(placed => grid.footprint(placed))
   counted = coverage.count(footprints)
-  Collage { grid, placements, fixed_count: fixed.size, coverage: counted, footprints }
+  Collage { grid, placements, fixed_count: fixed.size, twins, coverage: counted, footprints }
 }
 
 pub fn Collage.fixed(self) -> [Placement] { @placements[..@fixed_count] }
 
 pub fn Collage.score(self) -> Int { @coverage.score() }
 
-// Moves one free copy if that raises the score, and returns whether it did.
+// If this copy has a twin, returns its index, and where it has to go when the copy is moved.
+fn Collage.twin_move(self, index: Size, proposed: Placement) -> (Size, Placement)? {
+  other = try @twins.get(index)
+  (other, symmetry.twin_of(proposed) else panic("a guess is near the frame"))
+}
+
+// The footprints that there would be if a copy were moved, along with any twin.
+spec fn Collage.footprints_after(self, index: Size, proposed: Placement) -> [Footprint] {
+  moved = @footprints.with_item_at(index, @grid.footprint(proposed))
+  (other, twin) = @twin_move(index, proposed) else return moved
+  moved.with_item_at(other, @grid.footprint(twin))
+}
+
+// Moves one free copy, along with any twin, if that raises the score. Returns whether it did.
 pub fn Collage.adjust(edit self, index: Int, proposed: Placement) -> ignorable Bool {
   proved require @fixed_count <= index < @placements.size
 
   claim @placements.size == old @placements.size
   claim if result { @score() > (old self).score() } else { identical(self, old self) }
   claim every at in 0..@placements.size {
-    @placements[at] == if result and at == index { proposed } else { (old @placements)[at] }
+    if result and @twins.get(index) == at {
+      symmetry.are_exact_twins(proposed, @placements[at])
+    } else {
+      @placements[at] == if result and at == index { proposed } else { (old @placements)[at] }
+    }
   }
 
   // One that would raise the score is never refused.
   claim result
-    == (coverage.count((old @footprints).with_item_at(index, @grid.footprint(proposed))).score()
-      > (old self).score())
+    == (coverage.count((old self).footprints_after(index, proposed)).score() > (old self).score())
 
+  twin_move = @twin_move(index, proposed)
   before = replace(edit @footprints[index], @grid.footprint(proposed))
+  var twin_before: (Size, Footprint)? = none
+  if twin_move is some((other, twin)) {
+    twin_before = (other, replace(edit @footprints[other], @grid.footprint(twin)))
+  }
+
   counted = coverage.count(@footprints)
   if counted.score() <= @coverage.score() {
     @footprints[index] = before
+    if twin_before is some((other, footprint)) { @footprints[other] = footprint }
     return false
   }
 
   @placements[index] = proposed
+  if twin_move is some((other, twin)) { @placements[other] = twin }
   @coverage = counted
   true
 }
