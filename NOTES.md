@@ -63,7 +63,7 @@ None.
 - A free copy's scale is at least 1 / (3 × √copies), to 3 places, unless `--max-scale` is lower.
 - The search climbs from 24 first guesses, and the best result wins. `--mirror` adds 24 climbs that
   may mirror, which only win with a higher score. With `--symmetric`, each climb keeps the count of
-  middle copies that it began with.
+  middle copies that it began with, which is at most 7 free ones.
 - `--shapes` counts the whole picture, with the silhouette and the collage's copies. The paper, the
   ruler and the numbered dots don't count, since a shape is a copy of the outline.
 - `--shapes` has to be at least 2 more than `--copies`, for the silhouette and one shape of ornament.

@@ -3,45 +3,71 @@ import parallel
 import random { Rng }
 import ./collage { Collage }
 import ./coverage { Grid }
-import ./placement { Placement, Scale }
+import ./placement { Placement, Point, Scale }
 import ./proposals { Proposer }
+import ./symmetry { Twins }
 
 // A climb never goes downhill, so it can get stuck. It takes many to find a good peak.
 const climbs = 24
 
+// How many middle copies the symmetric climbs start with, for each kind of first guess. A leaf
+// usually does best with one or two.
+const middle_counts: [Size] = [0, 0, 1, 1, 1, 1, 2, 2, 2, 3, 4, 6]
+
 pub type Copies = Int where 1 <= it <= 1 << 56  // This is a Size, without 0.
 
-// Whether the search may mirror free copies.
-pub type Mode = plain | mirror
+pub type Mode =
+  | plain      // No free copy is mirrored.
+  | mirror     // Any may be.
+  | symmetric  // They're middle copies and pairs of twins.
 
 pub data Request {
   copies: Copies,
   fixed: List<Placement>,
   max_scale: Scale,  // This only limits the free copies.
-  rounds: Size,      // In each round, a climb tries one adjustment of each free copy.
+  rounds: Size,      // In each round, a climb tries one adjustment of each free copy or pair.
   seed: Int,
   mode: Mode = :plain,
+  twins: Twins = Twins(),  // These are the fixed copies'.
 } where fixed.size <= copies
 
 fn Request.free_count(self) -> Size { @copies - @fixed.size }
+
+// How many pairs are among this climb's free copies. An odd one out is one more middle copy.
+fn Request.pair_count(self, number: Int) -> Size {
+  if @mode is not :symmetric { return 0 }
+  middle_count = middle_counts[(number / 2).floor_mod(middle_counts.size)] % (@free_count() + 1)
+  (@free_count() - middle_count) / 2
+}
+
+// Whether the fixed copies have been paired off, if the mode calls for that.
+pub spec fn Request.is_ready(self, foot: Point) -> Bool {
+  if @mode is :symmetric { symmetry.is_symmetric(@fixed, @twins, foot) } else { @twins.is_empty() }
+}
 
 // Whether a collage has the copies that were asked for.
 pub spec fn Request.is_met_by(self, collage: Collage) -> Bool {
   collage.placements.size == @copies
     and collage.fixed() == @fixed
-    and every at in @fixed.size..@copies { @allows(collage.placements[at]) }
+    and (every at in 0..@fixed.size { collage.twins.get(at) == @twins.get(at) })
+    and every at in @fixed.size..@copies {
+      @allows(collage.placements[at], collage.twins.has(at), collage.grid.outline.foot())
+    }
 }
 
 // Whether a free copy may be placed like this.
-spec fn Request.allows(self, placed: Placement) -> Bool {
+spec fn Request.allows(self, placed: Placement, has_twin: Bool, foot: Point) -> Bool {
   placed.scale <= @max_scale and match @mode {
-    :plain => not placed.is_mirrored
-    :mirror => true
+    :plain => not has_twin and not placed.is_mirrored
+    :mirror => not has_twin
+    :symmetric if has_twin => not symmetry.is_middle(placed, foot)
+    :symmetric => symmetry.is_centered(placed, foot)
   }
 }
 
 pub fn best_collage(grid: Grid, request: Request) -> Collage {
   from grid
+  proved require request.is_ready(grid.outline.foot())
   claim request.is_met_by(result) and identical(result.grid, grid)
   claim result.score() >= highest_peak(grid, request).score()
 
@@ -54,7 +80,7 @@ pub fn best_collage(grid: Grid, request: Request) -> Collage {
 }
 
 pub proof fn mirroring_never_scores_lower(grid: Grid, request: Request) {
-  require request.mode is :mirror
+  require request.mode is :mirror and request.is_ready(grid.outline.foot())
 
   claim best_collage(grid, request).score()
     >= best_collage(grid, Request { ..request, mode: :plain }).score()
@@ -62,6 +88,7 @@ pub proof fn mirroring_never_scores_lower(grid: Grid, request: Request) {
 
 fn highest_peak(grid: Grid, request: Request) -> Collage {
   from grid
+  proved require request.is_ready(grid.outline.foot())
   claim request.is_met_by(result) and identical(result.grid, grid)
 
   // It's as good as every first guess, and as the end of every climb.
@@ -83,7 +110,7 @@ spec fn is_uphill_from(start: Collage, end: Collage) -> Bool {
 
 fn climb(grid: Grid, request: Request, proposer: Proposer, number: Int) -> Collage {
   from grid
-  proved require proposer.max_scale == request.max_scale
+  proved require proposer.max_scale == request.max_scale and request.is_ready(grid.outline.foot())
   claim request.is_met_by(result) and identical(result.grid, grid)
 
   // Either the first guess stands as it was, or the score has risen.
@@ -91,20 +118,24 @@ fn climb(grid: Grid, request: Request, proposer: Proposer, number: Int) -> Colla
 
   // There's no starting again partway, so each change has to get past `adjust`. No try is skipped.
   claim Collage.new.calls.size == 1
-  claim Collage.adjust.calls.size == request.rounds * request.free_count()
+  claim Collage.adjust.calls.size
+    == request.rounds * (request.free_count() - request.pair_count(number))
 
   var (collage, rng) = first_guess(grid, request, proposer, number)
   spec start = collage
+  try_count = request.free_count() - request.pair_count(number)
+  single_count = try_count - request.pair_count(number)
   for round in 0..request.rounds {
-    invariant Collage.adjust.calls.size == round * request.free_count()
+    invariant Collage.adjust.calls.size == round * try_count
     invariant request.is_met_by(collage) and is_uphill_from(start, collage)
 
-    for index in request.fixed.size..request.copies {
-      invariant Collage.adjust.calls.size
-        == round * request.free_count() + index - request.fixed.size
+    for tried in 0..try_count {
+      invariant Collage.adjust.calls.size == round * try_count + tried
       invariant request.is_met_by(collage) and is_uphill_from(start, collage)
 
-      collage.adjust(index, propose(request, proposer, collage.placements[index], edit rng))
+      // The pairs come last, and the first copy of each moves the second with it.
+      index = request.fixed.size + tried + max(tried - single_count, 0)
+      collage.adjust(index, propose(request, proposer, collage, index, edit rng))
     }
   }
 
@@ -112,26 +143,37 @@ fn climb(grid: Grid, request: Request, proposer: Proposer, number: Int) -> Colla
 }
 
 // Returns another place to try for a free copy.
-fn propose(request: Request, proposer: Proposer, placed: Placement, edit rng: Rng) -> Placement {
-  proved require proposer.max_scale == request.max_scale
-  claim if request.allows(placed) { request.allows(result) }
+fn propose(
+  request: Request,
+  proposer: Proposer,
+  collage: Collage,
+  index: Size,
+  edit rng: Rng,
+) -> Placement {
+  proved require proposer.max_scale == request.max_scale and request.is_met_by(collage)
+  proved require request.fixed.size <= index < request.copies
+  claim request.allows(result, collage.twins.has(index), collage.grid.outline.foot())
 
   is_fresh = rng.chance(0.1)
-  guess = if is_fresh { proposer.afresh(edit rng) } else { proposer.near(placed, edit rng) }
+  guess = if is_fresh {
+    proposer.afresh(edit rng)
+  } else {
+    proposer.near(collage.placements[index], edit rng)
+  }
+
   match request.mode {
     :plain => guess
-    :mirror => if rng.chance(if is_fresh { 0.5 } else { 0.1 }) {
-      proposer.flipped(guess)
-    } else {
-      guess
-    }
+    :mirror if rng.chance(if is_fresh { 0.5 } else { 0.1 }) => proposer.flipped(guess)
+    :mirror => guess
+    :symmetric if collage.twins.has(index) => symmetry.as_paired(guess, collage.grid.outline.foot())
+    :symmetric => symmetry.as_middle(guess, collage.grid.outline.foot())
   }
 }
 
 // Returns where a climb starts, and the random numbers that it goes on with.
 fn first_guess(grid: Grid, request: Request, proposer: Proposer, number: Int) -> (Collage, Rng) {
   from grid
-  proved require proposer.max_scale == request.max_scale
+  proved require proposer.max_scale == request.max_scale and request.is_ready(grid.outline.foot())
   claim request.is_met_by(result.0) and identical(result.0.grid, grid)
 
   var rng = random.stream(request.seed, number)
@@ -144,7 +186,37 @@ fn first_guess(grid: Grid, request: Request, proposer: Proposer, number: Int) ->
   free = match request.mode {
     :plain => guesses
     :mirror => guesses.map(guess => if rng.chance(0.5) { proposer.flipped(guess) } else { guess })
+    :symmetric =>
+      return (symmetric_collage(grid, request, guesses, request.pair_count(number)), rng)
   }
 
   (Collage(grid, request.fixed, free), rng)
+}
+
+// Makes the first guesses into middle copies, and every other one of the rest into a pair.
+fn symmetric_collage(
+  grid: Grid,
+  request: Request,
+  guesses: [Placement],
+  pair_count: Size,
+) -> Collage {
+  from grid
+  proved require request.mode is :symmetric and request.is_ready(grid.outline.foot())
+  proved require 2 * pair_count <= guesses.size == request.free_count()
+  proved require guesses.all(guess => guess.scale <= request.max_scale)
+  claim request.is_met_by(result) and identical(result.grid, grid)
+
+  foot = grid.outline.foot()
+  var free = guesses[..guesses.size - 2 * pair_count].map(guess => symmetry.as_middle(guess, foot))
+  var twins = request.twins
+  for _ in 0..pair_count {
+    at = request.fixed.size + free.size
+    placed = symmetry.as_paired(guesses[free.size], foot)
+    free.push(placed)
+    free.push(symmetry.twin_of(placed) else panic("a guess is near the frame"))
+    twins[at] = at + 1
+    twins[at + 1] = at
+  }
+
+  Collage(grid, request.fixed, free, twins)
 }

@@ -1,4 +1,6 @@
+import vectors { vec2 }
 import ./coverage_model
+import ./ornament_model
 import ./outline
 
 // Four half-size copies tile a triangle exactly.
@@ -32,7 +34,8 @@ test "more rounds never give a lower score" {
 test "a fixed copy stays put, even where it only does harm" {
   grid = triangle()
   stray = Placement { x: -500.000001, y: 3, turn: 725, scale: 0.95, is_mirrored: each(false, true) }
-  found = best_collage(grid, Request { ..quick, fixed: [stray], mode: each(Mode.all) })
+  found =
+    best_collage(grid, Request { ..quick, fixed: [stray], mode: each(Mode.plain, Mode.mirror) })
   expect found.placements.size == 3 and found.placements[0] == stray
 }
 
@@ -75,4 +78,40 @@ test "mirroring never lowers the score, and a plain search mirrors no free copy"
   plain = best_collage(grid, request)
   expect plain.placements.all(placed => not placed.is_mirrored)
   expect best_collage(grid, Request { ..request, mode: :mirror }).score() >= plain.score()
+}
+
+test "a symmetric search gives middle copies on the axis, and exact twins" {
+  (grid, copies, number) = (triangle(), each(1, 2, 5, 8), each(0..climbs))
+  request = Request { ..quick, copies, mode: :symmetric }
+  found = climb(grid, request, Proposer(grid, copies, quick.max_scale), number)
+  expect found.placements.size == copies
+  for at, placed in found.placements {
+    expect 1.0 / (3.0 * F64(copies).sqrt()) - 0.0005 <= F64(placed.scale) <= 0.6
+    if found.twins.get(at) is some(other) {
+      twin = found.placements[other]
+      expect (twin.x, twin.y, twin.turn) == (100 - placed.x, placed.y, -placed.turn)
+      expect twin.scale == placed.scale and twin.is_mirrored != placed.is_mirrored
+    } else {
+      center = ornament_model.follow([placed], grid.outline.foot(), vec2(50.0, 50.0))
+      expect placed.turn == 0 and not placed.is_mirrored and (center.x - 50.0).abs() <= 0.001
+    }
+  }
+}
+
+// A first guess is all but certain to be bettered, so a copy that's never tried would show.
+test "a symmetric climb moves each of its pairs and middle copies" {
+  (grid, number) = (triangle(), each(1, 13, 19))
+  request = Request { ..quick, copies: 6, rounds: 100, mode: :symmetric }
+  proposer = Proposer(grid, request.copies, request.max_scale)
+  start = first_guess(grid, request, proposer, number).0.placements
+  for at, placed in climb(grid, request, proposer, number).placements { expect placed != start[at] }
+}
+
+// A frond's first copy is upright, and this outline puts it on the axis.
+test "a free pair never stands where it would be taken for two middle copies" {
+  grid = Grid.of(outline.parse("5,20 0,12 5,0 10,12")) else panic("it has an area")
+  request = Request { ..quick, copies: 2, rounds: each(0, 5), mode: :symmetric }
+  found = climb(grid, request, Proposer(grid, 2, quick.max_scale), 0)
+  expect found.twins.size == 2
+  expect symmetry.pair_off(found.placements, grid.outline.foot()).twins == found.twins
 }

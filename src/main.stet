@@ -8,22 +8,24 @@ import ./coverage { Grid }
 import ./drawing { Drawing }
 import ./fit { Copies }
 import ./outline
-import ./placement { Placement, Scale }
+import ./placement { Placement, Point, Scale }
 import ./svg
+import ./symmetry
 
 // Fits shrunken copies of an outline back inside it, and grows them into an SVG ornament.
 data Options {
-  outline: cli.File,       // SVG path data, a list of points, or an SVG file with one path
-  out: cli.File?,          // save the picture here, and don't print it
-  copies: Copies = 5,      // how many copies the collage has, with the fixed ones
+  outline: cli.File,  // SVG path data, a list of points, or an SVG file with one path
+  out: cli.File?,  // save the picture here, and don't print it
+  copies: Copies = 5,  // how many copies the collage has, with the fixed ones
   fixed: List<Placement>,  // fix a copy, with its first point at X,Y on the ruler; m mirrors it
-  shapes: Int = 1200,      // the most shapes that the picture may have
+  shapes: Int = 1200,  // the most shapes that the picture may have
   max_scale: Scale = 0.7,  // the largest that a copy may be, unless it's fixed
-  rounds: Size = 1500,     // how many times to try adjusting each copy
-  seed: Int = 1,           // another seed gives another fit
-  mirror: Bool,            // let the search mirror free copies
+  rounds: Size = 1500,  // how many times to try adjusting each copy
+  seed: Int = 1,  // another seed gives another fit
+  mirror: Bool,  // let the search mirror free copies
+  symmetric: Bool,  // give each copy a mirrored twin across x = 50, unless it stands on that line
 }
-  where fixed.size <= copies, "there are more --fix placements than --copies",
+  where symmetric or fixed.size <= copies, "there are more --fix placements than --copies",
     drawing.has_room(shapes, copies), "--shapes has to be at least 2 more than --copies"
 
 Options is cli.Cli {
@@ -33,25 +35,59 @@ Options is cli.Cli {
   fixed as "--fix X,Y,TURN,SCALE[,m]"
 }
 
+// Which fixed copies need a twin depends on the outline's foot, so they can only be counted here.
+fn request_of(options: Options, foot: Point) -> fit.Request {
+  Options { copies, fixed, max_scale, rounds, seed, .. } = options
+  if not options.symmetric {
+    mode: fit.Mode = if options.mirror { :mirror } else { :plain }
+    return fit.Request { copies, fixed, max_scale, rounds, seed, mode }
+  }
+
+  symmetry.Pairing { placements, twins } = symmetry.pair_off(fixed, foot)
+  if placements.size > copies {
+    fail error.other(
+      "--copies has to be at least {placements.size}, for the fixed copies and their twins"
+    )
+  }
+
+  fit.Request { copies, fixed: placements, max_scale, rounds, seed, mode: :symmetric, twins }
+}
+
 fn design(grid: Grid, options: Options) -> (Collage, Drawing) {
   from grid
-  claim identical(result.0.grid, grid)
-  claim identical(result.1, drawing.draw(result.0, options.shapes))
-  claim result.1.shape_count() <= options.shapes
-  claim result.1.copies.size == options.copies
-  claim every at in options.fixed.size..options.copies {
-    result.0.placements[at].scale <= options.max_scale
-      and (options.mirror or not result.0.placements[at].is_mirrored)
+  claim options.symmetric or succeeds
+  claim if succeeds {
+    identical(result.0.grid, grid)
+      and identical(result.1, drawing.draw(result.0, options.shapes))
+      and result.1.shape_count() <= options.shapes
+      and result.1.copies.size == options.copies
   }
 
-  claim every at, fixed in options.fixed {
-    result.0.placements[at] == fixed
-      and identical(result.1.copies[at].transform, fixed.transform(grid.outline.foot()))
+  claim if succeeds {
+    every at, fixed in options.fixed {
+      result.0.placements[at] == fixed
+        and identical(result.1.copies[at].transform, fixed.transform(grid.outline.foot()))
+    }
   }
 
-  Options { copies, fixed, max_scale, rounds, seed, .. } = options
-  mode: fit.Mode = if options.mirror { :mirror } else { :plain }
-  found = fit.best_collage(grid, fit.Request { copies, fixed, max_scale, rounds, seed, mode })
+  // Any other copy is the twin of one that was given, or keeps to the limits on free copies.
+  claim if succeeds {
+    every at in options.fixed.size..options.copies {
+      (result.0.twins.get(at) is some(other) and other < options.fixed.size)
+        or (result.0.placements[at].scale <= options.max_scale
+          and (options.mirror or options.symmetric or not result.0.placements[at].is_mirrored))
+    }
+  }
+
+  claim if succeeds {
+    if options.symmetric {
+      symmetry.is_symmetric(result.0.placements, result.0.twins, grid.outline.foot())
+    } else {
+      result.0.twins.is_empty()
+    }
+  }
+
+  found = fit.best_collage(grid, request_of(options, grid.outline.foot()))
   picture = drawing.draw(found, options.shapes)
   (found, picture)
 }
@@ -60,7 +96,9 @@ fn design(grid: Grid, options: Options) -> (Collage, Drawing) {
 fn report(found: Collage, picture: Drawing) -> Text {
   var text = ""
   for at, placed in found.placements {
-    text.add("copy {at + 1}: {placed}{if at < found.fixed_count { " (fixed)" } else { "" }}\n")
+    text.add("copy {at + 1}: {placed}{if at < found.fixed_count { " (fixed)" } else { "" }}")
+    if found.twins.get(at) is some(other) and other < at { text.add(" (twin of {other + 1})") }
+    text.add("\n")
   }
 
   counted = found.coverage
@@ -125,7 +163,7 @@ claim before design(_, options) {
 fn main() -> u8 {
   options = cli.read<Options>("ferns") catch e { return cli.report(e) }
   grid = read_grid(options) catch e { return io.report(2, "ferns: {e}") }
-  (found, picture) = design(grid, options)
+  (found, picture) = design(grid, options) catch e { return io.report(2, "ferns: {e}") }
   page = svg.write(grid.outline, picture)
   io.save_or_print(options.out?.path(), add => add(page)) catch e {
     return io.report(1, "ferns: couldn't write the picture: {e}")

@@ -235,6 +235,18 @@ test "a mistake is explained, and nothing is written" with scenarios {
       "there are more --fix placements than --copies (see --help)",
     ),
     (
+      "square --symmetric -n 2 --fix 0,0,0,0.5 --fix 25,0,0,0.5",
+      "--copies has to be at least 3, for the fixed copies and their twins",
+    ),
+    (
+      "square --symmetric -n 1 --fix 0,0,0,0.5 --fix 100,0,0,0.5,m",
+      "--copies has to be at least 2, for the fixed copies and their twins",
+    ),
+    (
+      "square --symmetric --fix=-9223372036854,0,0,0.5",
+      "the twin of copy 1 has numbers that are too large",
+    ),
+    (
       "square {each("--fix 0,0,0,1", "--mirror --fix 44,88,35,0.6,x")}",
       "--fix has to be X,Y,TURN,SCALE[,m], with at most 6 decimal places and a scale above 0 and below 1 (see --help)",
     ),
@@ -390,4 +402,79 @@ test "--mirror fills a gap that only a flipped copy fits" with scenarios {
 
 fn score_in(report: Str) -> Int {
   report.cut_text("score ").1?.cut(':').0.to_int() else panic("a report has a score")
+}
+
+test "a fixed copy's twin is added, after those that were given and before the free ones"
+    with scenarios {
+  with_tool(() => {
+    lines = report_of("kite --symmetric -n 5 --fix 30,80,-25,0.4 --rounds 3 --shapes 20").lines()
+    expect lines[..2]
+      == ["copy 1: 30,80,-25,0.4 (fixed)", "copy 2: 70,80,25,0.4,m (fixed) (twin of 1)"]
+    expect not lines[2].contains("fixed")
+
+    fixes = "--fix 42,78,-25,0.4 --fix 47,52,10,0.3,m --fix 58,78,385,0.4,m"
+    expect report_of("kite --symmetric -n 4 {fixes}").starts_with("""
+      copy 1: 42,78,-25,0.4 (fixed)
+      copy 2: 47,52,10,0.3,m (fixed)
+      copy 3: 58,78,385,0.4,m (fixed) (twin of 1)
+      copy 4: 53,52,-10,0.3 (fixed) (twin of 2)
+      score 3432:
+      """)
+  })
+}
+
+test "a middle copy is known by its center line, and not by its foot" with scenarios {
+  with_tool(() => {
+    write_file("tile", "0,10\n0,0\n10,0\n10,10\n")
+    expect score_in(report_of("tile --symmetric -n 1 --fix 25.5,100,0,0.5")) == 6400
+
+    found = report_of("tile --symmetric -n 1 --max-scale 0.5 --rounds 20")
+    expect found.starts_with("copy 1: 25,") and score_in(found) == 6400
+
+    refused = run_command("tile --symmetric -n 1 --fix 50,100,0,0.5")
+    expect refused.exit_code == 2 and refused.stdout == "" and refused.stderr.contains("twin")
+  })
+}
+
+test "without --symmetric, no copy is called a twin" with scenarios {
+  with_tool(() => {
+    expect not report_of("kite -n 2 --fix 30,80,-25,0.4 --fix 70,80,25,0.4,m").contains("twin")
+  })
+}
+
+// Among these are twins, twins a whole turn apart, and middle copies of the holed leaf.
+const symmetric_fixes: List<Text> = [
+  "30,80,-25,0.4",
+  "70,80,25,0.4,m",
+  "70,80,385,0.4,m",
+  "50,90,10,0.8",
+  "48.5,60,0,0.5",
+  "48.2,20,180,0.6,m",
+]
+
+type Picks = List<u8> where it.size <= 3
+type FreeCount = Int where 1 <= it <= 4
+
+// The options of a symmetric run, apart from its fixed copies, and then those.
+fn symmetric_options(picks: Picks, free_count: FreeCount, seed: u8) -> (Text, Text) {
+  fixes = picks.map(pick => " --fix {symmetric_fixes[Int(pick) % symmetric_fixes.size]}")
+  ("--symmetric -n {2 * picks.size + free_count} --seed {seed}", fixes.join(""))
+}
+
+test "a symmetric report gives the same picture again, and so does --mirror" (
+  picks: Picks,
+  free_count: FreeCount,
+  seed: u8,
+) with scenarios {
+  (options, fixes) = symmetric_options(picks, free_count, seed)
+  command = "leaf {options} --rounds 1 --shapes 60"
+  with_tool(() => {
+    first = run_command("{command}{fixes}")
+    expect first.exit_code == 0 and run_command("{command}{fixes} --mirror") == first
+
+    reported = first.stderr.words().filter_map(Placement.read).map(placed => " --fix={placed}")
+    again = run_command("{command}{reported.join("")}")
+    expect again.stdout == first.stdout
+    expect again.stderr.replace(" (fixed)", "") == first.stderr.replace(" (fixed)", "")
+  })
 }

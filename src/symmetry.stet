@@ -72,6 +72,25 @@ pub fn is_middle(placed: Placement, foot: Point) -> Bool {
   centered_x - 1 < placed.x < centered_x + 1
 }
 
+// Stands a copy upright on the axis, unmirrored.
+pub fn as_middle(placed: Placement, foot: Point) -> Placement {
+  claim is_middle(result, foot) and is_centered(result, foot) and result.scale == placed.scale
+
+  Placement { x: axis + foot_offset(placed.scale, foot), y: placed.y, turn: 0, scale: placed.scale }
+}
+
+pub spec fn is_centered(placed: Placement, foot: Point) -> Bool {
+  placed.turn == 0 and not placed.is_mirrored and placed.x - foot_offset(placed.scale, foot) == axis
+}
+
+// Tilts a copy a little if it would count as a middle one. Otherwise it and its twin would no
+// longer be a pair when they're given back to --fix.
+pub fn as_paired(placed: Placement, foot: Point) -> Placement {
+  claim not is_middle(result, foot) and result.scale == placed.scale
+
+  if is_middle(placed, foot) { Placement { ..placed, turn: placed.turn + 0.1 } } else { placed }
+}
+
 // Some copies, and which of them are twins.
 pub data Pairing { placements: List<Placement>, twins: Twins }
 

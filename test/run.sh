@@ -49,6 +49,12 @@ expect_checksum() {
 expect_checksum '58893413 139387' leaf
 expect_checksum '110002471 135313' leaf -n 4 --fix 48,71,4,0.7 --fix 52,71,-4,0.7 --seed 3 --rounds 50
 
+# The sample maple has a good symmetric fit, and not just by the luck of one seed.
+for seed in 1 2 3; do
+  expect_exit 0 "$PROGRAM" "$(dirname "$0")/../outlines/maple.txt" --symmetric -n 6 --seed "$seed"
+  awk '/^score/ { good = $2 + 0 >= 7000 } END { exit !good }' err || { cat err; exit 1; }
+done
+
 expect_exit 2 "$PROGRAM" missing
 expect_text err 'no such file or folder'
 
