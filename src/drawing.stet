@@ -55,6 +55,7 @@ pub fn draw(collage: Collage, max_shapes: Int) -> Drawing {
     identical(result.copies[at].transform, placed.transform(collage.grid.outline.foot()))
   }
 
+  claim every at, other in collage.twins { result.copies[at].color == result.copies[other].color }
   claim identical(result.silhouette.transform, placement.identity)
 
   // The ornament grows from the same placements and foot, in all the room that the collage leaves.
@@ -70,20 +71,21 @@ pub fn draw(collage: Collage, max_shapes: Int) -> Drawing {
 
   placements = collage.placements
   foot = collage.grid.outline.foot()
+  tones = placement_tones(collage)
   copies = List.filled_by(placements.size, at => Stamp {
     transform: placements[at].transform(foot),
-    color: leaf_color(placement_tone(at, placements.size)),
+    color: leaf_color(tones[at]),
   })
 
   shapes = ornament.grow(placements, foot, max_shapes - 1 - copies.size)
-  (washes, leaves) = paint(shapes, placements.size)
+  (washes, leaves) = paint(shapes, tones)
   silhouette = Stamp { transform: placement.identity, color: wash_color(1.0) }
   Drawing { silhouette, copies, washes, leaves }
 }
 
 // Returns the washes and the leaves. A shape takes some of its tone from each placement that led
 // to it, so the collage's colors can be found again at every scale.
-fn paint(shapes: [Shape], placement_count: Size) -> (List<Stamp>, List<Stamp>) {
+fn paint(shapes: [Shape], copy_tones: [F64]) -> (List<Stamp>, List<Stamp>) {
   claim result.0.size + result.1.size == shapes.size
   claim are_stamps_of(result.0, result.1, shapes)
 
@@ -96,7 +98,7 @@ fn paint(shapes: [Shape], placement_count: Size) -> (List<Stamp>, List<Stamp>) {
     lineage = shape.lineage else continue
     inherited = tones[lineage.parent]
     pull = max(share_of_whole(shapes[lineage.parent]).powi(2), 0.3)
-    tones[at] = inherited + pull * (placement_tone(lineage.placement, placement_count) - inherited)
+    tones[at] = inherited + pull * (copy_tones[lineage.placement] - inherited)
     is_divided[lineage.parent] = true
   }
 
@@ -123,7 +125,24 @@ fn paint(shapes: [Shape], placement_count: Size) -> (List<Stamp>, List<Stamp>) {
 
 fn share_of_whole(shape: Shape) -> F64 { F64(shape.extent) / F64(ornament.whole) }
 
-fn placement_tone(index: Int, count: Size) -> F64 { (F64(index) + 0.5) / F64(count) }
+// Spreads the tones evenly over the copies. Twins share one, so the shapes that grow from them
+// match.
+fn placement_tones(collage: Collage) -> List<F64> {
+  claim result.size == collage.placements.size
+  claim every at, other in collage.twins { identical(result[at], result[other]) }
+
+  var ranks = List<Int>(), count = 0
+  for at in 0..collage.placements.size {
+    if collage.twins.get(at) is some(other) and other < at {
+      ranks.push(ranks[other])
+    } else {
+      ranks.push(count)
+      count += 1
+    }
+  }
+
+  ranks.map(rank => (F64(rank) + 0.5) / F64(count))
+}
 
 // Tones run from a deep blue-green at 0 to a mossy gold at 1.
 fn leaf_color(tone: F64) -> Color {

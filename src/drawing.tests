@@ -1,6 +1,7 @@
 import ./coverage { Grid }
 import ./outline
 import ./placement { Placement }
+import ./symmetry
 
 fn draw_two_halves(max_shapes: Int) -> Drawing {
   grid = Grid.of(outline.parse("M0 0 H1 V1 H0")) else panic("it has an area")
@@ -26,4 +27,13 @@ test "an ornament that's divided once is the collage" {
 test "with no room to divide, the ornament is the plain outline" {
   drawing = draw_two_halves(each(4, 5))
   expect drawing.washes.is_empty() and scales(drawing.leaves) == [1.0]
+}
+
+test "twins have one color, and no other copy has it" {
+  grid = Grid.of(outline.parse("M0 0 H1 V1 H0")) else panic("it has an area")
+  given = ["0,0,0,0.5", "25,50,0,0.5", "0,50,0,0.3"].filter_map(Placement.read)
+  pairing = symmetry.pair_off(given, grid.outline.foot())
+  copies = draw(Collage(grid, pairing.placements, [], pairing.twins), 20).copies
+  expect copies[0].color == copies[3].color and copies[2].color == copies[4].color
+  expect Set.of(copies.map(stamp => stamp.color.rgba)).size == 3
 }

@@ -478,3 +478,49 @@ test "a symmetric report gives the same picture again, and so does --mirror" (
     expect again.stderr.replace(" (fixed)", "") == first.stderr.replace(" (fixed)", "")
   })
 }
+
+fn across_axis(point: Point) -> Point { vec2(100.0 - point.x, point.y) }
+
+// Whether each shape has a mirror image of its own color. One that only middle copies lead to has
+// none, since the leaf is lopsided, but it has to stand on the axis.
+fn are_mirrored(shapes: [Matrix], fills: [Text]) -> Bool {
+  corners = holed_leaf_rings[0]
+  for at, shape in shapes {
+    images = corners.map(corner => (corner, across_axis(shape.apply(corner))))
+    is_on_axis = images.all(((from, to)) => is_near(shape.apply(across_axis(from)), to))
+    has_image = List.filled_by(shapes.size, other => other).any(other => {
+      fills[other] == fills[at]
+        and images.all(((from, to)) => is_near(shapes[other].apply(from), to))
+    })
+
+    if not is_on_axis and not has_image { return false }
+  }
+
+  true
+}
+
+test "what grows from one twin grows from the other, in its colors, wherever the growth stops" (
+  picks: Picks,
+  free_count: FreeCount,
+  seed: u8,
+  spare: u8,
+) with scenarios {
+  (options, fixes) = symmetric_options(picks, free_count, seed)
+  with_tool(() => {
+    page =
+      read_page(run_command("leaf {options}{fixes} --rounds 1 --shapes {12 + Int(spare)}").stdout)
+    expect are_mirrored(page.collage, page.fills["collage"])
+    expect are_mirrored(page.washes, page.fills.get("washes") else [])
+    expect are_mirrored(page.leaves, page.fills["leaves"])
+  })
+}
+
+test "a mirrored or symmetric picture shows the very placements that were scored" with scenarios {
+  (mode, seed) = (each("--mirror", "--symmetric"), each(1..3))
+  with_tool(() => {
+    (placements, stderr) =
+      run_and_check_picture("{mode} -n 5 --fix 45,71,-24,0.5,m --seed {seed}", max_shapes: 150)
+    counted = coverage_model.count(holed_leaf_rings, "nonzero", placements, margin: 80)
+    expect score_in(stderr) == counted.covered - counted.spill - counted.overlap
+  })
+}

@@ -28,6 +28,7 @@ pub data Page {
   collage: List<Matrix> = [],  // the silhouette, and then the copies
   washes: List<Matrix> = [],
   leaves: List<Matrix> = [],
+  fills: Map<Text, List<Text>> = Map(),  // the colors of each of those groups' shapes
   dots: List<Label> = [],
   ruler_marks: List<Label> = [],
 }
@@ -85,6 +86,7 @@ pub fn read_page(svg: Str) -> Page {
 
 fn Page.add_use(edit self, tag: html.Tag, scope: Scope) {
   expect tag.get("xlink:href") == "#outline"
+  @fills.get_or_insert(scope.group, []).push(tag.get("fill") else panic("a shape has a color"))
   match scope.group {
     "collage" => @collage.push(scope.matrix)
     "washes" => @washes.push(scope.matrix)
