@@ -133,6 +133,11 @@ fn placement_tones(collage: Collage) -> List<F64> {
 
   var ranks = List<Int>(), count = 0
   for at in 0..collage.placements.size {
+    invariant ranks.size == at
+    invariant every one, twin in collage.twins {
+      if one < at and twin < at { ranks[one] == ranks[twin] }
+    }
+
     if collage.twins.get(at) is some(other) and other < at {
       ranks.push(ranks[other])
     } else {

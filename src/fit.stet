@@ -60,7 +60,7 @@ spec fn Request.allows(self, placed: Placement, has_twin: Bool, foot: Point) -> 
   placed.scale <= @max_scale and match @mode {
     :plain => not has_twin and not placed.is_mirrored
     :mirror => not has_twin
-    :symmetric if has_twin => not symmetry.is_middle(placed, foot)
+    :symmetric if has_twin => not symmetry.is_on_axis(placed, foot)
     :symmetric => symmetry.is_centered(placed, foot)
   }
 }
@@ -70,6 +70,11 @@ pub fn best_collage(grid: Grid, request: Request) -> Collage {
   proved require request.is_ready(grid.outline.foot())
   claim request.is_met_by(result) and identical(result.grid, grid)
   claim result.score() >= highest_peak(grid, request).score()
+  claim if request.mode is :mirror {
+    result.score() >= highest_peak(grid, Request { ..request, mode: :plain }).score()
+  } else {
+    identical(result, highest_peak(grid, request))
+  }
 
   found = highest_peak(grid, request)
   if request.mode is not :mirror { return found }
@@ -82,8 +87,11 @@ pub fn best_collage(grid: Grid, request: Request) -> Collage {
 pub proof fn mirroring_never_scores_lower(grid: Grid, request: Request) {
   require request.mode is :mirror and request.is_ready(grid.outline.foot())
 
-  claim best_collage(grid, request).score()
-    >= best_collage(grid, Request { ..request, mode: :plain }).score()
+  claim if best_collage(grid, request) returns mirrored {
+    if best_collage(grid, Request { ..request, mode: :plain }) returns plain {
+      mirrored.score() >= plain.score()
+    }
+  }
 }
 
 fn highest_peak(grid: Grid, request: Request) -> Collage {
@@ -135,11 +143,44 @@ fn climb(grid: Grid, request: Request, proposer: Proposer, number: Int) -> Colla
 
       // The pairs come last, and the first copy of each moves the second with it.
       index = request.fixed.size + tried + max(tried - single_count, 0)
-      collage.adjust(index, propose(request, proposer, collage, index, edit rng))
+      proposed = propose(request, proposer, collage, index, edit rng)
+      spec before = collage
+      collage.adjust(index, proposed)
+      proof stays_met(request, before, collage, index, proposed)
     }
   }
 
   collage
+}
+
+// An allowed move keeps to the request, since a copy's twin is allowed wherever the copy is.
+proof fn stays_met(
+  request: Request,
+  before: Collage,
+  after: Collage,
+  index: Size,
+  proposed: Placement,
+) {
+  require request.is_met_by(before) and request.fixed.size <= index < request.copies
+  require request.allows(proposed, before.twins.has(index), before.grid.outline.foot())
+  require identical(after.grid, before.grid) and identical(after.twins, before.twins)
+  require after.fixed() == before.fixed() and after.placements.size == before.placements.size
+  require every at, placed in after.placements {
+    placed == before.placements[at]
+      or (at == index and placed == proposed)
+      or (after.twins.get(index) == at and symmetry.are_exact_twins(proposed, placed))
+  }
+
+  claim request.is_met_by(after)
+
+  if after.twins.get(index) is some(other)
+      and symmetry.are_exact_twins(proposed, after.placements[other]) {
+    symmetry.a_middle_copy_has_a_middle_image(
+      proposed,
+      after.placements[other],
+      after.grid.outline.foot(),
+    )
+  }
 }
 
 // Returns another place to try for a free copy.
@@ -163,8 +204,7 @@ fn propose(
 
   match request.mode {
     :plain => guess
-    :mirror if rng.chance(if is_fresh { 0.5 } else { 0.1 }) => proposer.flipped(guess)
-    :mirror => guess
+    :mirror => proposer.maybe_flipped(guess, if is_fresh { 0.5 } else { 0.1 }, edit rng)
     :symmetric if collage.twins.has(index) => symmetry.as_paired(guess, collage.grid.outline.foot())
     :symmetric => symmetry.as_middle(guess, collage.grid.outline.foot())
   }
@@ -185,7 +225,7 @@ fn first_guess(grid: Grid, request: Request, proposer: Proposer, number: Int) ->
 
   free = match request.mode {
     :plain => guesses
-    :mirror => guesses.map(guess => if rng.chance(0.5) { proposer.flipped(guess) } else { guess })
+    :mirror => proposer.flip_half(guesses, edit rng)
     :symmetric =>
       return (symmetric_collage(grid, request, guesses, request.pair_count(number)), rng)
   }
@@ -205,15 +245,26 @@ fn symmetric_collage(
   proved require 2 * pair_count <= guesses.size == request.free_count()
   proved require guesses.all(guess => guess.scale <= request.max_scale)
   claim request.is_met_by(result) and identical(result.grid, grid)
+  claim Collage.new.calls.size == 1
 
   foot = grid.outline.foot()
   var free = guesses[..guesses.size - 2 * pair_count].map(guess => symmetry.as_middle(guess, foot))
   var twins = request.twins
-  for _ in 0..pair_count {
+  for done in 0..pair_count {
+    invariant free.size == guesses.size - 2 * (pair_count - done)
+    invariant symmetry.are_paired(request.fixed + free, twins)
+    invariant every given in 0..request.fixed.size { twins.get(given) == request.twins.get(given) }
+    invariant collage.splits_no_pair(request.fixed.size, twins)
+    invariant every made in 0..free.size {
+      request.allows(free[made], twins.has(request.fixed.size + made), foot)
+    }
+
     at = request.fixed.size + free.size
     placed = symmetry.as_paired(guesses[free.size], foot)
+    twin = symmetry.twin_of(placed) else panic("a guess is near the frame")
+    proof symmetry.a_middle_copy_has_a_middle_image(placed, twin, foot)
     free.push(placed)
-    free.push(symmetry.twin_of(placed) else panic("a guess is near the frame"))
+    free.push(twin)
     twins[at] = at + 1
     twins[at + 1] = at
   }

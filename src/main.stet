@@ -83,7 +83,7 @@ fn design(grid: Grid, options: Options) -> (Collage, Drawing) {
     if options.symmetric {
       symmetry.is_symmetric(result.0.placements, result.0.twins, grid.outline.foot())
     } else {
-      result.0.twins.is_empty()
+      every at in 0..options.copies { not result.0.twins.has(at) }
     }
   }
 

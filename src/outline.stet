@@ -14,6 +14,7 @@ const tolerance = 0.0002
 
 // Each ring is a closed polygon.
 pub type Outline { pub readonly rings: List<List<Point>>, pub readonly fill_rule: FillRule }
+  where rings.size >= 1 and rings[0].size >= 1
 
 pub table Problem | message: LogLine {
   empty           | "the outline is empty"

@@ -54,8 +54,24 @@ pub fn Proposer.scatter(self, copies: Size, edit rng: Rng) -> List<Placement> {
   List.filled_by(copies, _ => @anywhere(uniform(edit rng, 0.4, 1.1) / F64(copies).sqrt(), edit rng))
 }
 
+// Flips about half of some guesses.
+pub fn Proposer.flip_half(self, guesses: [Placement], edit rng: Rng) -> List<Placement> {
+  proved require guesses.all(placed => placed.scale <= @max_scale)
+  claim result.size == guesses.size and result.all(placed => placed.scale <= @max_scale)
+
+  var flipped = List<Placement>()
+  for guess in guesses { flipped.push(@maybe_flipped(guess, 0.5, edit rng)) }
+  flipped
+}
+
+pub fn Proposer.maybe_flipped(self, placed: Placement, chance: F64, edit rng: Rng) -> Placement {
+  claim if placed.scale <= @max_scale { result.scale <= @max_scale }
+
+  if rng.chance(chance) { @flipped(placed) } else { placed }
+}
+
 // Flips a copy over where it lies, about the line from its foot to its centroid.
-pub fn Proposer.flipped(self, placed: Placement) -> Placement {
+fn Proposer.flipped(self, placed: Placement) -> Placement {
   claim result.scale <= @max_scale
 
   stalk = @centroid - @foot
