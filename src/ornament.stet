@@ -160,6 +160,52 @@ pub fn grow(placements: [Placement], foot: Point, max_shapes: Int) -> List<Shape
   shapes
 }
 
+// Whether a shape is made by the placements with these indexes, outermost first.
+pub spec fn is_reached(shapes: [Shape], at: Int, route: [Size]) -> Bool {
+  decreases route.size
+
+  shape = shapes.get(at) else return false
+  last = route.last() else return at == 0
+  shape.lineage is some(made)
+    and made.placement == last
+    and is_reached(shapes, made.parent, route[..route.size - 1])
+}
+
+// Whether two routes are alike in scale at every step, as they are if a copy is swapped for its
+// twin.
+pub spec fn are_alike(route: [Size], image: [Size], placements: [Placement]) -> Bool {
+  route.size == image.size and every step in 0..route.size {
+    route[step] < placements.size
+      and image[step] < placements.size
+      and placements[route[step]].scale == placements[image[step]].scale
+  }
+}
+
+// Whatever grows from one twin grows from the other, wherever the growth stops.
+pub proof fn twins_grow_alike(
+  placements: [Placement],
+  foot: Point,
+  max_shapes: Int,
+  at: Int,
+  route: [Size],
+  image: [Size],
+) {
+  require placements.size >= 1, max_shapes >= 1, are_alike(route, image, placements)
+
+  claim if grow(placements, foot, max_shapes) returns shapes {
+    if is_reached(shapes, at, route) {
+      any other in 0..shapes.size {
+        is_reached(shapes, other, image)
+          and shapes[other].extent == shapes[at].extent
+          and is_divided(shapes, other) == is_divided(shapes, at)
+      }
+    }
+  }
+
+  grown = grow(placements, foot, max_shapes)
+  if is_reached(grown, at, route) { has_an_image(grown, placements, foot, at, route, image) }
+}
+
 // Puts a copy of the collage inside a shape that has just left the queue, and queues the copies.
 fn divide(
   edit shapes: List<Shape>,

@@ -180,3 +180,70 @@ proof fn smaller_shapes_need_more_room(shapes: [Shape], count: Int, floor: Int) 
     room_needed(shapes, count, lower) >= room_needed(shapes, count, floor)
   }
 }
+
+// The parent's image has the parent's size, so it's divided too, and gets every placement.
+proof fn has_an_image(
+  shapes: [Shape],
+  placements: [Placement],
+  foot: Point,
+  at: Int,
+  route: [Size],
+  image: [Size],
+) {
+  require are_descended(shapes, placements, foot), are_fully_divided(shapes, placements.size)
+  require every one in 0..shapes.size {
+    every other in 0..shapes.size {
+      if is_divided(shapes, one) and shapes[other].extent == shapes[one].extent {
+        is_divided(shapes, other)
+      }
+    }
+  }
+
+  require are_alike(route, image, placements), is_reached(shapes, at, route)
+  decreases route.size
+
+  claim any other in 0..shapes.size {
+    is_reached(shapes, other, image) and shapes[other].extent == shapes[at].extent
+  }
+
+  if route.size == 0 {
+    prove is_reached(shapes, 0, image)
+  } else if shapes[at].lineage is some(made) {
+    (last, earlier) = (route.size - 1, image[..route.size - 1])
+    has_an_image(shapes, placements, foot, made.parent, route[..last], earlier)
+    prove is_divided(shapes, made.parent)
+    prove every parent in 0..shapes.size {
+      if is_reached(shapes, parent, earlier)
+          and shapes[parent].extent == shapes[made.parent].extent {
+        any other in 0..shapes.size {
+          is_reached(shapes, other, image) and shapes[other].extent == shapes[at].extent
+        }
+      }
+    } by {
+      has_a_child(shapes, placements, foot, parent, image[last])
+    }
+  }
+}
+
+proof fn has_a_child(
+  shapes: [Shape],
+  placements: [Placement],
+  foot: Point,
+  parent: Int,
+  index: Int,
+) {
+  require are_descended(shapes, placements, foot), are_fully_divided(shapes, placements.size)
+  require 0 <= parent < shapes.size, 0 <= index < placements.size
+
+  claim if is_divided(shapes, parent) {
+    any child in 0..shapes.size {
+      shapes[child].lineage is some(made)
+        and made.parent == parent
+        and made.placement == index
+        and shapes[child].extent
+          == shapes[parent].extent * placements[index].scale.units / 1_000_000
+    }
+  }
+
+  prove if is_divided(shapes, parent) { times_placed(shapes, parent, index) == 1 }
+}
