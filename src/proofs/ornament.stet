@@ -49,38 +49,11 @@ proof fn divides_only_the_parent(before: [Shape], after: [Shape], parent_at: Int
   }
 }
 
-proof fn places_each_once(
-  before: [Shape],
-  after: [Shape],
-  parent_at: Int,
-  count: Int,
-  at: Int,
-  index: Int,
-) {
-  require is_division(before, after, parent_at, count)
-  decreases count
-
-  claim times_placed(after, at, index)
-    == times_placed(before, at, index) + Int(at == parent_at and 0 <= index < count)
-
-  if count > 1 {
-    places_each_once(before, after[..after.size - 1], parent_at, count - 1, at, index)
-  }
-}
-
 proof fn stays_fully_divided(before: [Shape], after: [Shape], parent_at: Int, count: Int) {
   require is_division(before, after, parent_at, count)
   require are_fully_divided(before, count)
 
   claim are_fully_divided(after, count)
-
-  prove every at in 0..after.size {
-    every index in 0..count {
-      if is_divided(after, at) { times_placed(after, at, index) == 1 }
-    }
-  } by {
-    places_each_once(before, after, parent_at, count, at, index)
-  }
 }
 
 proof fn pops_an_undivided_shape(queue: [Entry], waiting: [Entry], popped: Entry, shapes: [Shape]) {
@@ -206,9 +179,7 @@ proof fn has_an_image(
     is_reached(shapes, other, image) and shapes[other].extent == shapes[at].extent
   }
 
-  if route.size == 0 {
-    prove is_reached(shapes, 0, image)
-  } else if shapes[at].lineage is some(made) {
+  if route.size > 0 and shapes[at].lineage is some(made) {
     (last, earlier) = (route.size - 1, image[..route.size - 1])
     has_an_image(shapes, placements, foot, made.parent, route[..last], earlier)
     prove is_divided(shapes, made.parent)
