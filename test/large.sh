@@ -27,6 +27,18 @@ grep -qx '88577 shapes drawn' err
 
 expect_shapes 1190 1200 leaf --fix 9e12,-9e12,9e12,0.999999
 
+expect_shapes 490000 500000 leaf --mirror --rounds 100
+
+# Twins make many shapes of one size. Dividing the next size here would take 512,612 shapes.
+expect_shapes 438692 500000 leaf --symmetric
+grep -qx '438692 shapes drawn' err
+expect_shapes 4500 5000 leaf --symmetric --copies 201 --rounds 100
+
+# Each of 2,000 fixed copies needs a twin, and has numbers near the limit.
+fixes=$(awk 'BEGIN { for (i = 0; i < 2000; i++) print "--fix=-9e12," i ",9000000000007,0.01" }')
+expect_shapes 8002 9000 leaf --symmetric --copies 4000 $fixes
+grep -qxF 'copy 4000: 9000000000100,1999,-9000000000007,0.01,m (fixed) (twin of 2000)' err
+
 # A traced outline, with 20,000 points.
 awk 'BEGIN {
   for (i = 0; i < 20000; i++) {
