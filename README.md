@@ -41,12 +41,14 @@ though a browser shows it through a visible `<use>`, as with a sprite sheet.
 | Option | Default | What it sets |
 |-|-|-|
 | `-o`, `--out PATH` | | Where to save the picture. Without it, the picture is printed. |
-| `-n`, `--copies N` | 5 | How many copies the collage has, with the fixed ones. |
-| `--fix X,Y,TURN,SCALE` | | A copy that never moves. Repeat it for more. |
+| `-n`, `--copies N` | 5 | How many copies the collage has, with the fixed ones and their twins. |
+| `--fix X,Y,TURN,SCALE[,m]` | | A copy that never moves. `,m` mirrors it. Repeat it for more. |
 | `--shapes N` | 1200 | The most copies of the outline in the whole picture. More give smaller leaves. |
 | `--max-scale N` | 0.7 | The largest that a copy may be, unless it's fixed. |
 | `--rounds N` | 1500 | How many times to try adjusting each copy. |
 | `--seed N` | 1 | Another seed gives another fit. The same seed gives the same picture. |
+| `--mirror` | | Lets the search mirror free copies. |
+| `--symmetric` | | Makes the collage and the ornament symmetric about x = 50. |
 
 A placement puts the copy's foot at `X,Y`, which you can read off the collage's ruler. It turns the
 copy clockwise about its foot by `TURN` degrees, and shrinks it by `SCALE`, which is above 0 and
@@ -66,6 +68,39 @@ and behind them `washes`, which are the pale larger shapes that they grew from.
 On four cores, five copies take a fraction of a second, 60 take 3 seconds and 300 take half a
 minute. A million shapes take 2 seconds and 300 MB of memory.
 
+## Mirrored copies
+A placement that ends in `,m`, as in `--fix 48.3,87.4,59,0.314,m`, is flipped left to right about its
+foot before it's turned. All that grows inside it is flipped with it, so two mirrors cancel.
+
+`--mirror` lets the search mirror free copies. It takes twice as long, and never scores lower than
+the same command without it. Here it makes the fronds on both sides curl up:
+
+    tmp/ferns outlines/fern.txt -n 3 --fix 49.7,86,2,0.87 --mirror --shapes 400 -o pictures/fern.svg
+
+![A fern whose fronds curl up on both sides](pictures/fern.svg)
+
+## Symmetric ornaments
+    tmp/ferns outlines/maple.txt -n 6 --symmetric --shapes 400 -o pictures/maple.svg
+
+![A symmetric maple leaf, from two middle copies and two pairs](pictures/maple.svg)
+
+The axis is x = 50 on the ruler, wherever the foot is. Each copy is one of two kinds:
+- It has a *twin*, of the same color. The twin of `X,Y,TURN,SCALE` is `100-X,Y,-TURN,SCALE`, mirrored
+  the other way. Turns that differ by a multiple of 360 match.
+- It's a *middle* copy, with no twin. Its turn is a multiple of 180, and its own center line (the
+  outline's x = 50, as placed) is less than 1 from the axis.
+
+A fixed copy that needs a twin pairs with the first later one that fits and is still unpaired. If
+there's none, its twin is added after the copies that you gave, and is fixed too. `--copies` has to
+leave room for those. The search chooses how many of the free copies are pairs, and how many stand
+upright on the axis. Adding `--mirror` changes nothing. The report names each pair:
+
+    copy 1: 30,80,-25,0.4 (fixed)
+    copy 2: 70,80,25,0.4,m (fixed) (twin of 1)
+
+Any outline is accepted, but a lopsided one leaves the ornament a little uneven, and so does a fixed
+middle copy that's off the axis. Where shapes overlap, the one on top may differ from side to side.
+
 ## What's proved, and what isn't
 Proved for every input, unless the run panics or runs out of memory:
 - Each shape of the ornament but the first has a smaller recorded size than the one it came from,
@@ -77,9 +112,16 @@ Proved for every input, unless the run panics or runs out of memory:
 - The ornament's list of washes and leaves is just what grows from the collage's placements and the
   outline's foot, in all the room that `--shapes` leaves.
 - The collage has just as many copies as you asked for, and each fixed one has exactly the numbers
-  that you gave. No other copy is larger than `--max-scale`.
-- An adjustment is kept if it raises the score, and otherwise changes nothing. That score is always
-  what a fresh count of the placements would give.
+  and the mirroring that you gave. Apart from their twins, no other copy is larger than
+  `--max-scale`, or is mirrored without `--mirror` or `--symmetric`.
+- With `--symmetric`, every copy is a middle one or has an exact twin of its own, and never both.
+  Twins have one color in the collage. A free middle copy is upright, unmirrored and on the axis.
+  These take as given how far a copy's center line is from its foot, which is only tested.
+- Whatever grows from one twin grows from the other, by the same placements and to the same recorded
+  size, wherever the growth stops. That it's drawn as a mirror image, in one color, is only tested.
+- An adjustment moves one copy or one pair. It's kept if it raises the score, and otherwise changes
+  nothing. That score is always what a fresh count of the placements would give.
+- A search that may mirror scores at least as well as the same search that may not.
 - Each climb of the search ends at its first guess or at a higher score. The result scores at least
   as well as every climb, and so as every first guess.
 - The list of shapes to draw is never longer than `--shapes`. The SVG writer is given that list, and
@@ -95,9 +137,12 @@ Checked when the command starts: every scale is above 0 and below 1.
 
 The proofs start from the options as they were read and stop at the list of shapes, and they take
 the geometry and the count of cells as given. So these are only tested:
-- Reading options, outlines, fill rules and placements, and that the search gets your `--rounds` and
-  `--seed`.
-- The geometry of moving, turning and scaling, such as that a shape is drawn at its recorded size.
+- Reading options, outlines, fill rules and placements, and that the search gets your `--rounds`,
+  `--seed` and `--mirror`.
+- Which fixed copies pair with which, the order of added twins, and when there's no room for them.
+- That giving a report's placements back to `--fix` gives the same picture.
+- The geometry of moving, flipping, turning and scaling, such as that a shape is drawn at its
+  recorded size.
 - That shapes of one true size are divided together, which has a rare exception (see NOTES.md).
 - That the grid's cells are counted and scored rightly, against a model that visits every cell.
 - That the search finds a good fit. It needn't be the best one.

@@ -49,9 +49,16 @@ expect_checksum() {
 expect_checksum '58893413 139387' leaf
 expect_checksum '110002471 135313' leaf -n 4 --fix 48,71,4,0.7 --fix 52,71,-4,0.7 --seed 3 --rounds 50
 
+# The README's pictures are what its commands give.
+project=$(dirname "$0")/..
+expect_exit 0 "$PROGRAM" "$project/outlines/fern.txt" -n 3 --fix 49.7,86,2,0.87 --mirror --shapes 400
+cmp out "$project/pictures/fern.svg"
+expect_exit 0 "$PROGRAM" "$project/outlines/maple.txt" -n 6 --symmetric --shapes 400
+cmp out "$project/pictures/maple.svg"
+
 # The sample maple has a good symmetric fit, and not just by the luck of one seed.
 for seed in 1 2 3; do
-  expect_exit 0 "$PROGRAM" "$(dirname "$0")/../outlines/maple.txt" --symmetric -n 6 --seed "$seed"
+  expect_exit 0 "$PROGRAM" "$project/outlines/maple.txt" --symmetric -n 6 --seed "$seed"
   awk '/^score/ { good = $2 + 0 >= 7000 } END { exit !good }' err || { cat err; exit 1; }
 done
 
