@@ -11,10 +11,10 @@ None.
 4. The picture never has more shapes than I asked for.
 5. The collage has just as many copies as I asked for, counting any twins that were added.
 6. The ornament is grown from the very placements that the collage shows.
-7. My outline's file is never overwritten, as the files stand when the command starts. A link that's
-   made during the run isn't covered.
+7. My outline's file is never overwritten, by the picture or the plate, as the files stand when the
+   command starts. A link that's made during the run isn't covered.
 8. The cells that are scored are the ones that the picture shows as filled, under either fill rule.
-9. A refused file prints no picture, and leaves any file at `--out` as it was.
+9. A refused file prints no picture, and leaves any file at `--out` or `--plate` as it was.
 10. With `--symmetric`, every copy is a middle one or has its exact twin.
 11. Whatever grows from one twin grows from the other, mirrored about the axis, wherever `--shapes`
     stops the growth.
@@ -22,6 +22,9 @@ None.
 13. `--mirror` never scores lower than the same command without it.
 14. Giving all of a report's placements back to `--fix`, with the other options the same, gives the
     same picture.
+15. The plate shows just the ornament that the picture shows, and none of it is cut off.
+16. Asking for a plate never changes the picture or the fit.
+17. A plate is only saved once the picture is written, whole or not at all, and never over the picture.
 
 ## Other rules that a user would notice
 - The outline is centered in a frame that's 100 wide, and its longer side fills it. y runs down.
@@ -78,5 +81,10 @@ None.
   same size as such a shape.
 - Each half of the picture zooms out to show whatever spills beyond the frame.
 - Printing into the outline's file, as with `>>`, is refused like a wrong option.
-- The exit code is 2 for a wrong option or outline, and 1 if the picture can't be written. Only
-  memory limits `--copies` and `--shapes`, and running out of it gives 102.
+- A plate that would replace the outline is one that can't be saved, so the picture is still written.
+- If the plate isn't saved, the fit is still reported, with the message in place of the plate's line.
+- The plate's page isn't rounded as the report is. It's given to a millionth of a millimeter.
+- The rim of an ornament that's one undivided leaf is 2 mm wide, so it reaches the edge of the
+  plate's page, give or take the thousandth that positions are rounded to.
+- The exit code is 2 for a wrong option or outline, and 1 if the picture or the plate can't be
+  written. Only memory limits `--copies` and `--shapes`, and running out of it gives 102.
