@@ -1,5 +1,5 @@
-// Writes a drawing as SVG, with the collage on the left and the ornament on the right. The outline
-// is defined once, and each of the drawing's shapes is one <use> of it.
+// Writes a drawing as SVG. The picture has the collage on the left and the ornament on the right,
+// and a plate has the ornament alone. The outline is defined once, and each shape is one <use>.
 import colors { Color }
 import markup
 import vectors { vec2 }
@@ -13,7 +13,20 @@ data Panel { center: Point, size: F64 }
 const collage_panel = Panel { center: vec2(290.0, 450.0), size: 420.0 }
 const ornament_panel = Panel { center: vec2(960.0, 450.0), size: 800.0 }
 
+// An upright rectangle.
+data Bounds { low: Point, high: Point }
+
+pub type Millimeters = Decimal(6)
+
+pub data Plate { width: Millimeters, height: Millimeters, page: Text }
+
+// Both are in millimeters. The ornament holds the whole outline, so a plate never enlarges it, and
+// a rim fits in the margin.
+const plate_ornament_size = 100.0
+const plate_margin = 2.0
+
 pub fn write(outline: Outline, picture: Drawing) -> Text {
+  view = ornament_panel.view_of(outline, picture.washes + picture.leaves)
   page: Html = """
     <svg xmlns="http://www.w3.org/2000/svg" xmlns:xlink="http://www.w3.org/1999/xlink"
       width="1400" height="900" viewBox="0 0 1400 900" stroke-linejoin="round">
@@ -21,11 +34,38 @@ pub fn write(outline: Outline, picture: Drawing) -> Text {
     <defs>{definition(outline)}</defs>
     <rect width="1400" height="900" fill="{hex(paper)}"/>
     {collage_group(outline, picture)}
-    {ornament_group(outline, picture)}
+    {ornament_group(picture, matrix(view))}
     </svg>
 
     """
   page.xml()
+}
+
+// The page is cropped to the ornament, and one of its units is a millimeter.
+pub fn write_plate(outline: Outline, picture: Drawing) -> Plate {
+  Bounds { low, high } = bounds_of(outline, picture.washes + picture.leaves)
+  zoom = plate_ornament_size / (high - low).max_abs_component()
+  margin = vec2(plate_margin, plate_margin)
+  size = (high - low) * zoom + margin * 2.0
+  (width, height) = (millimeters(size.x), millimeters(size.y))
+  (across, down) = (width.text().without_trailing_zeros(), height.text().without_trailing_zeros())
+
+  // The zoom keeps all its digits. Rounding it would push a far-flung copy off the page.
+  view = "matrix({zoom},0,0,{zoom},{point_text(margin - low * zoom)})"
+  page: Html = """
+    <svg xmlns="http://www.w3.org/2000/svg" xmlns:xlink="http://www.w3.org/1999/xlink"
+      width="{across}mm" height="{down}mm" viewBox="0 0 {across} {down}" stroke-linejoin="round">
+    <title>An ornament</title>
+    <defs>{definition(outline)}</defs>
+    {ornament_group(picture, view)}
+    </svg>
+
+    """
+  Plate { width, height, page: page.xml() }
+}
+
+fn millimeters(length: F64) -> Millimeters {
+  Millimeters.from_float(length, :half_up) else panic("an ornament has at least one shape")
 }
 
 // The fill rule goes on the path itself, so that every shape has it, even in another drawing.
@@ -49,10 +89,9 @@ fn collage_group(outline: Outline, picture: Drawing) -> Html {
 }
 
 // A rim of paper round each leaf keeps it apart from those that it overlaps.
-fn ornament_group(outline: Outline, picture: Drawing) -> Html {
-  view = ornament_panel.view_of(outline, picture.washes + picture.leaves)
+fn ornament_group(picture: Drawing, view: Str) -> Html {
   """
-    <g id="ornament" transform="{matrix(view)}">
+    <g id="ornament" transform="{view}">
     <g id="washes" stroke="{hex(wash_edge)}" stroke-width="0.2">
     {uses_of(picture.washes)}</g>
     <g id="leaves" stroke="{hex(paper)}" stroke-width="4" paint-order="stroke">
@@ -62,7 +101,16 @@ fn ornament_group(outline: Outline, picture: Drawing) -> Html {
 
 // Fits the frame to the panel, along with whatever these stamps spill beyond it.
 fn Panel.view_of(self, outline: Outline, stamps: [Stamp]) -> Transform {
-  var low = vec2(0.0, 0.0), high = vec2(frame_size, frame_size)
+  bounds = bounds_of(outline, stamps)
+  (low, high) = (bounds.low.min(vec2(0.0, 0.0)), bounds.high.max(vec2(frame_size, frame_size)))
+  zoom = @size / (high - low).max_abs_component()
+  Transform { origin: @center - low.mix(high, 0.5) * zoom, axis: vec2(zoom, 0.0) }
+}
+
+// The smallest rectangle that holds each stamp's outline, without its rim.
+fn bounds_of(outline: Outline, stamps: [Stamp]) -> Bounds {
+  far = vec2(F64.infinity(), F64.infinity())
+  var low = far, high = -far
   corners = outline.rings.join([])
   for stamp in stamps {
     for corner in corners {
@@ -71,8 +119,7 @@ fn Panel.view_of(self, outline: Outline, stamps: [Stamp]) -> Transform {
     }
   }
 
-  zoom = @size / (high - low).max_abs_component()
-  Transform { origin: @center - low.mix(high, 0.5) * zoom, axis: vec2(zoom, 0.0) }
+  Bounds { low, high }
 }
 
 fn uses_of(stamps: [Stamp]) -> Html {

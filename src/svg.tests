@@ -1,5 +1,5 @@
 import ./placement { Placement }
-import ./svg_reader { Label, Page, is_near, read_page }
+import ./svg_reader { Label, Page, check_plate, is_near, read_page }
 
 expect hex(colors.rgb(0, 15, 255)) == "#000fff"
 expect [100.0, 0.25, -0.0001].map(value => number(value, 3)) == ["100", "0.25", "0"]
@@ -101,6 +101,47 @@ test "the outline itself isn't drawn, and a viewer can follow the links to it" {
   page = write(triangle(), Drawing { silhouette, copies: [], washes: [], leaves: [] })
   expect page.contains("<defs><path id=\"outline\" d=\"{path_text(triangle())}\"/></defs>")
   root = page.cut('>').0
+  expect root.contains(` xmlns="http://www.w3.org/2000/svg"`)
+  expect root.contains(` xmlns:xlink="http://www.w3.org/1999/xlink"`)
+}
+
+// Writes a plate with these leaves over the whole outline, checks it, and returns its size.
+fn plate_size(sketch: Outline, leaves: [Stamp]) -> (Millimeters, Millimeters) {
+  silhouette = Stamp { transform: placement.identity, color: paper }
+  copies: List<Stamp> = [stamp("-500,700,0,0.9")]
+  picture = Drawing { silhouette, copies, washes: [silhouette], leaves }
+  plate = write_plate(sketch, picture)
+  expect check_plate(plate.page, write(sketch, picture))
+    == vec2(F64(plate.width), F64(plate.height))
+  (plate.width, plate.height)
+}
+
+test "a plate is cropped to the ornament, and not to the frame or the collage" {
+  expect plate_size(triangle(), [stamp("30,100,0,0.5")]) == (54, 104)
+}
+
+test "a plate shrinks the ornament to hold a leaf that spills, on any side" {
+  expect plate_size(triangle(), [stamp(each("200,100,0,0.5", "-125,100,0,0.5"))]) == (104, 54)
+  expect plate_size(triangle(), [stamp(each("30,200,0,0.5", "30,-50,0,0.5"))]) == (29, 104)
+}
+
+test "a plate keeps the holes and their rule, and holds an island" {
+  rule = each("nonzero", "evenodd")
+  rings = "M0 0H5V10H0Z M1 1H4V4H1Z M7 0H8V1Z"
+  expect plate_size(outline.parse("<svg><path fill-rule='{rule}' d='{rings}'/></svg>"), [])
+    == (84, 104)
+}
+
+test "a leaf is on the plate however far off it is" {
+  distance = "{each("", "-")}7{"0".repeat(each(2..=12))}"
+  leaf = stamp(each("{distance},9,33,0.7", "9,{distance},33,0.7,m", "{distance},{distance},0,0.1"))
+  _ = plate_size(triangle(), [leaf])
+}
+
+test "a viewer can follow a plate's links to its outline" {
+  silhouette = Stamp { transform: placement.identity, color: ink }
+  picture = Drawing { silhouette, copies: [], washes: [], leaves: [silhouette] }
+  root = write_plate(triangle(), picture).page.cut('>').0
   expect root.contains(` xmlns="http://www.w3.org/2000/svg"`)
   expect root.contains(` xmlns:xlink="http://www.w3.org/1999/xlink"`)
 }

@@ -1,4 +1,4 @@
-// Reads a picture back as a viewer would, and calls none of the code that wrote it.
+// Reads a picture or a plate back as a viewer would, and calls none of the code that wrote it.
 import html
 import vectors { vec2 }
 import ./placement { Point }
@@ -11,9 +11,10 @@ const unmoved = Matrix { x_axis: vec2(1.0, 0.0), y_axis: vec2(0.0, 1.0), origin:
 pub fn Matrix.apply(self, point: Point) -> Point { @origin + @x_axis * point.x + @y_axis * point.y }
 
 fn Matrix.after(self, inner: Matrix) -> Matrix {
+  linear = Matrix { ..self, origin: vec2(0.0, 0.0) }
   Matrix {
-    x_axis: @apply(inner.x_axis) - @origin,
-    y_axis: @apply(inner.y_axis) - @origin,
+    x_axis: linear.apply(inner.x_axis),
+    y_axis: linear.apply(inner.y_axis),
     origin: @apply(inner.origin),
   }
 }
@@ -22,6 +23,9 @@ pub data Label { text: Text, position: Point }
 
 // Positions are in the frame of their own half, which that half's view takes to the page.
 pub data Page {
+  size: Point = vec2(0.0, 0.0),
+  unit: Text = "",
+  elements: Set<Text> = Set(),  // each kind that the file has
   rings: List<List<Point>> = [],
   fill_rules: Set<Text> = Set(),  // each rule that some shape is filled by
   views: List<Matrix> = [],
@@ -45,6 +49,9 @@ pub fn read_page(svg: Str) -> Page {
     match token {
       :start(tag) => {
         expect tag.name != "style" and tag.get("style") is none  // CSS isn't read here.
+        page.elements.add(tag.name)
+        if tag.name == "svg" { page.measure(tag) }
+
         var matrix = outer.matrix.after(matrix_of(tag))
         if tag.get("id") is some("collage" | "ornament") {
           page.views.push(replace(edit matrix, unmoved))
@@ -82,6 +89,15 @@ pub fn read_page(svg: Str) -> Page {
 
   expect scopes.size == 1
   page
+}
+
+// The viewBox has to match the page, so that a view's positions are in the page's unit.
+fn Page.measure(edit self, root: html.Tag) {
+  (some(width), some(height)) = (root.get("width"), root.get("height")) else panic("it has a size")
+  @unit = if width.ends_with("mm") and height.ends_with("mm") { "mm" } else { "px" }
+  (across, down) = (width.trim_suffix(@unit), height.trim_suffix(@unit))
+  expect root.get("viewbox") == "0 0 {across} {down}"
+  @size = point_of("{across},{down}")
 }
 
 fn Page.add_use(edit self, tag: html.Tag, scope: Scope) {
@@ -134,3 +150,48 @@ fn numbers(text: Str) -> List<F64> {
 
 // The file's positions have three decimal places.
 pub fn is_near(a: Point, b: Point) -> Bool { (a - b).length() < 0.002 }
+
+// Holds a plate to the picture that it was made with, and returns its size.
+pub fn check_plate(plate: Str, picture: Str) -> Point {
+  page = read_page(plate)
+  expect page.unit == "mm" and page.views.size == 1 and page.collage.is_empty()
+  expect page.elements == Set.of(["svg", "title", "defs", "path", "g", "use"])
+  expect plate.count("<path") == 1
+  expect between(plate, "<defs>", "</defs>") == between(picture, "<defs>", "</defs>")
+  expect ornament_in(plate) == ornament_in(picture)
+
+  // It's neither stretched, turned nor flipped.
+  view = page.views[0]
+  zoom = view.x_axis.x
+  expect zoom > 0.0 and view.x_axis.y == 0.0 and view.y_axis == vec2(0.0, zoom)
+
+  corners = page.rings.join([])
+  points = (page.washes + page.leaves).flat_map(shape => corners.map(corner => {
+    view.apply(shape.apply(corner))
+  }))
+
+  xs = points.map(point => point.x).sorted_by(x => x)
+  ys = points.map(point => point.y).sorted_by(y => y)
+  expect is_near(vec2(xs[0], ys[0]), vec2(2.0, 2.0))
+  expect is_near(vec2(xs[xs.size - 1], ys[ys.size - 1]), page.size - vec2(2.0, 2.0))
+  expect max(page.size.x, page.size.y) == 104.0
+
+  // With round corners, a rim is never more than half its stroke beyond the outline.
+  expect plate.cut('>').0.contains(` stroke-linejoin="round"`)
+  for (shapes, group) in [(page.washes, "washes"), (page.leaves, "leaves")] {
+    tag = between(plate, "<g id=\"{group}\"", ">")
+    stroke = between(tag, `stroke-width="`, `"`).to_float() else panic("it's a number")
+    expect shapes.all(shape => stroke / 2.0 * shape.x_axis.length() * zoom <= 2.0)
+  }
+
+  page.size
+}
+
+fn between(text: Str, start: Str, end: Str) -> Str {
+  text.cut_text(start).1?.cut_text(end).0 else panic("the file has that part")
+}
+
+// All that follows the ornament's own tag, which has the view.
+fn ornament_in(svg: Str) -> Str {
+  svg.cut_text(`<g id="ornament" `).1?.cut('>').1 else panic("there's an ornament")
+}
