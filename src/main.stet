@@ -1,4 +1,4 @@
-// The command: it reads an outline, writes the picture, and reports the fit on standard error.
+// The command: it reads an outline, writes the picture and any plate, and reports the fit.
 import cli
 import error
 import io
@@ -16,6 +16,7 @@ import ./symmetry
 data Options {
   outline: cli.File,  // SVG path data, a list of points, or an SVG file with one path
   out: cli.File?,  // save the picture here, and don't print it
+  plate: cli.File?,  // also save the ornament alone here, 100 mm on its longer side
   copies: Copies = 5,  // how many copies the collage has, with the fixed ones
   fixed: List<Placement>,  // fix a copy, with its first point at X,Y on the ruler; m mirrors it
   shapes: Int = 1200,  // the most shapes that the picture may have
@@ -130,10 +131,30 @@ fn read_grid(options: Options) -> Grid {
   Grid.of(sketch) else fail error.other("the outline is too thin to hold any copies")
 }
 
-// There's one way to write the picture, and it's only taken after asking if that's the outline.
-claim never uses files except [files.read, io.save_or_print]
+// The picture has to be written first, since a name that doesn't exist yet can't be compared.
+fn save_plate(path: Path, plate: svg.Plate, options: Options) {
+  if io.is_same_file(options.outline.path(), path) {
+    fail error.other("--plate would overwrite the outline")
+  }
+
+  if io.is_same_file(options.out?.path() else standard_output(), path) {
+    fail error.other("--plate would replace the picture")
+  }
+
+  io.save(path, plate.page)
+}
+
+type Rounded = Decimal(1)
+
+fn rounded(length: svg.Millimeters) -> Rounded {
+  Rounded.from_decimal(length, :half_up) else panic("fewer places always fit")
+}
+
+// There's one way to write the picture, and one to save the plate.
+claim never uses files except [files.read, io.save_or_print, io.save]
 claim never uses Stdout except [cli.read, cli.report, io.save_or_print]
 
+// The picture is only written after asking if that's the outline.
 claim before io.save_or_print(out, _) {
   any cli.read<Options>(_, _, _, _, _) returned given {
     if out is some(path) {
@@ -170,5 +191,14 @@ fn main() -> u8 {
   }
 
   io.print_error(report(found, picture))
+  if options.plate is some(file) {
+    plate = svg.write_plate(grid.outline, picture)
+    save_plate(file.path(), plate, options) catch e {
+      return io.report(1, "ferns: couldn't save the plate: {e}")
+    }
+
+    io.print_error("plate {rounded(plate.width)}x{rounded(plate.height)} mm")
+  }
+
   0
 }

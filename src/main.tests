@@ -5,7 +5,7 @@ import server/scenarios { CommandResult, check_all_or_nothing, read_file, run_co
 import ./coverage_model
 import ./ornament_model { Route }
 import ./placement { Point }
-import ./svg_reader { Label, Matrix, is_near, read_page }
+import ./svg_reader { Label, Matrix, check_plate, is_near, read_page }
 
 const square = "M0 0 H1 V1 H0"
 
@@ -252,9 +252,9 @@ test "a mistake is explained, and nothing is written" with scenarios {
     ),
   )
   with_tool(() => {
-    expect run_command("{arguments} -o out.svg")
+    expect run_command("{arguments} -o out.svg{each("", " --plate p.svg")}")
       == CommandResult { exit_code: 2, stderr: "ferns: {message}\n" }
-    expect read_file("out.svg") is none
+    expect read_file("out.svg") is none and read_file("p.svg") is none
   })
 }
 
@@ -346,7 +346,7 @@ test "the cells that are scored are those that the picture fills, by either rule
 fn refusal_of(sketch: Str) -> Text {
   write_file("sketch", sketch)
   write_file("old.svg", "an earlier picture")
-  run = run_command("sketch --rounds 1 {each("", "-o old.svg", "-o new.svg")}")
+  run = run_command("sketch --rounds 1 {each("", "-o old.svg", "-o new.svg", "--plate old.svg")}")
   expect run.exit_code == 2 and run.stdout == ""
   expect read_file("old.svg") == "an earlier picture" and read_file("new.svg") is none
   run.stderr
@@ -522,5 +522,105 @@ test "a mirrored or symmetric picture shows the very placements that were scored
       run_and_check_picture("{mode} -n 5 --fix 45,71,-24,0.5,m --seed {seed}", max_shapes: 150)
     counted = coverage_model.count(holed_leaf_rings, "nonzero", placements, margin: 80)
     expect score_in(stderr) == counted.covered - counted.spill - counted.overlap
+  })
+}
+
+fn contents_of(path: Str) -> Text { read_file(path) else panic("it was saved") }
+
+// Runs a command with and without a plate, and returns the report's extra line.
+fn run_and_check_plate(arguments: Str) -> Text {
+  plain = run_command(arguments)
+  run = run_command("{arguments} --plate p.svg")
+  expect run.exit_code == 0 and run.stdout == plain.stdout
+  last_line = run.stderr.strip_prefix(plain.stderr) else panic("the fit is reported first")
+
+  plate = contents_of("p.svg")
+  write_file("p.svg", "an older plate\n")
+  expect run_command("{arguments} -o out.svg --plate p.svg") == CommandResult { stderr: run.stderr }
+  expect read_file("out.svg") == plain.stdout and read_file("p.svg") == plate
+
+  size = check_plate(plate, plain.stdout)
+  sides = last_line.trim_prefix("plate ").trim_suffix(" mm\n").split('x')
+  [width, height] = sides.filter_map(side => side.to_float()) else panic("it has both sides")
+  expect (size - vec2(width, height)).max_abs_component() < 0.0500001
+  last_line
+}
+
+test "a plate has the size that's reported" with scenarios {
+  tile = "0,0 10,0 10,10 0,10\n"
+  (sketch, options, size) = each(
+    ("0,0 4,0 4,10 0,10\n", "-n 1 --fix 40,25,0,0.5 --shapes 4", "44.0x104.0"),
+    ("5,6 0,3 5,0 10,3\n", "-n 1 --fix 50,70,0,0.5", "104.0x64.0"),
+    (tile, "-n 1 --fix 80,0,0,0.5 --shapes 3", "104.0x104.0"),
+    (tile, "-n 1 --fix 80,0,0,0.5 --shapes 5", "104.0x73.0"),
+    ("5,10 0,0 10,0\n", "-n 1 --fix 50,10,30,0.5 --shapes 4", "72.6x104.0"),
+    (tile, "-n 2 --fix 90,10,0,0.5 --shapes 6 --symmetric", "104.0x59.6"),
+
+    // A half is rounded up, whichever side of it the nearest float is on.
+    ("0,0 40.05,0 0,100", "-n 1 --fix 40,25,0,0.5 --shapes 3", "44.1x104.0"),
+    ("0,0 100,0 0,40.15", "-n 1 --fix 40,25,0,0.5 --shapes 3", "104.0x44.2"),
+  )
+  with_tool(() => {
+    write_file("leaf.txt", sketch)
+    expect run_and_check_plate("leaf.txt {options}") == "plate {size} mm\n"
+  })
+}
+
+test "an ornament that's divided once gives a plate with one wash and one leaf" with scenarios {
+  with_tool(() => {
+    write_file("leaf.txt", "0,0 4,0 4,10 0,10\n")
+    _ = report_of("leaf.txt -n 1 --fix 40,25,0,0.5 --shapes 4 --plate p.svg")
+    page = read_page(contents_of("p.svg"))
+    expect page.size == vec2(44.0, 104.0) and page.washes.size == 1 and page.leaves.size == 1
+  })
+}
+
+test "any fixed placements give a plate of the picture's whole ornament" (fixes: Fixes, spare: u8)
+    with scenarios {
+  options = fixes.map(((x, y, turn, tenths, is_mirrored)) => {
+    "--fix={x},{y},{turn},0.{tenths}{if is_mirrored { ",m" } else { "" }}"
+  })
+
+  shapes = fixes.size + 2 + Int(spare)
+  with_tool(() => {
+    _ = run_and_check_plate("leaf -n {fixes.size} {options.join(" ")} --shapes {shapes}")
+  })
+}
+
+test "a plate changes no search's fit" with scenarios {
+  (mode, seed) = (each("", "--mirror", "--symmetric"), each(1, 2))
+  with_tool(() => {
+    _ = run_and_check_plate("leaf -n 3 --rounds 3 --shapes 60 --seed {seed} {mode}")
+  })
+}
+
+test "if the plate can't be saved, the picture and its fit stay" with scenarios {
+  (plate, message) = each(
+    ("missing/p.svg", `"missing/p.svg": no such file or folder`),
+    (each("out.svg", "./out.svg"), "--plate would replace the picture"),
+    (each("square", "./square"), "--plate would overwrite the outline"),
+  )
+  with_tool(() => {
+    if each(false, true) { write_file("out.svg", "an earlier picture") }
+    stderr = "{gasket_report}ferns: couldn't save the plate: {message}\n"
+    expect run_command("{gasket} -o out.svg --plate {plate}")
+      == CommandResult { exit_code: 1, stderr }
+    expect read_file("out.svg") == run_command(gasket).stdout and read_file("square") == square
+  })
+}
+
+test "if the picture can't be saved, no plate is" with scenarios {
+  with_tool(() => {
+    write_file("old.svg", "an older plate")
+    expect run_command("{gasket} -o no/out.svg --plate {each("old.svg", "new.svg")}")
+      == run_command("{gasket} -o no/out.svg")
+    expect read_file("old.svg") == "an older plate" and read_file("new.svg") is none
+  })
+}
+
+test "whatever fails, the plate is saved whole or not at all" with scenarios {
+  with_tool(() => {
+    if each(false, true) { write_file("p.svg", "an older plate") }
+    check_all_or_nothing("{gasket} --plate p.svg")
   })
 }
