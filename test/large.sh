@@ -27,6 +27,14 @@ grep -qx '88577 shapes drawn' err
 
 expect_shapes 1190 1200 leaf --fix 9e12,-9e12,9e12,0.999999
 
+# A plate has all of a large ornament, even one that's flung as far as a placement can go.
+for fix in 50,60,0,0.6 9e12,-9e12,9e12,0.999999; do
+  expect_shapes 490000 500000 leaf --fix "$fix" --rounds 100 --plate plate.svg
+  sed -n '/<g id="washes"/,$p' out.svg > ornament
+  sed -n '/<g id="washes"/,$p' plate.svg | cmp - ornament
+  tail -n 1 err | grep -q '^plate .*104\.0'
+done
+
 expect_shapes 490000 500000 leaf --mirror --rounds 100
 
 # Twins make many shapes of one size. Dividing the next size here would take 512,612 shapes.

@@ -90,5 +90,48 @@ cmp leaf original
 cmp appended.svg default.svg
 cat leaf | "$PROGRAM" /dev/stdin 2> err | cmp - default.svg
 
+# A plate leaves the picture as it was, and its line ends the report.
+expect_exit 0 "$PROGRAM" leaf --plate plate.svg
+cmp out default.svg
+tail -n 1 err | grep -qx 'plate [0-9]*\.[0-9]x104\.0 mm'
+expect_text plate.svg 'height="104mm"'
+
+# Checks that a command wrote its picture to a file, and then refused the plate with this message.
+expect_no_plate() {
+  picture=$1
+  message=$2
+  shift 2
+  expect_exit 1 "$@"
+  expect_text err "couldn't save the plate: $message"
+  cmp "$picture" default.svg
+  rm "$picture"
+}
+
+for name in leaf link hard_link "$PWD/leaf"; do
+  expect_no_plate out '--plate would overwrite the outline' "$PROGRAM" leaf --plate "$name"
+done
+expect_no_plate out '--plate would overwrite the outline' "$PROGRAM" /dev/stdin --plate leaf < leaf
+cmp leaf original
+
+# The picture is kept however it's named, even by a link that leads nowhere until it's saved.
+ln -s new.svg early_link
+replaces='--plate would replace the picture'
+expect_no_plate new.svg "$replaces" "$PROGRAM" leaf -o new.svg --plate early_link
+expect_no_plate new.svg "$replaces" "$PROGRAM" leaf -o early_link --plate new.svg
+expect_no_plate out "$replaces" "$PROGRAM" leaf --plate out
+expect_no_plate out "$replaces" "$PROGRAM" leaf --plate /dev/stdout
+expect_no_plate out "$replaces" "$PROGRAM" leaf -o /dev/stdout --plate out
+
+mkdir folder
+expect_no_plate out '"folder"' "$PROGRAM" leaf --plate folder
+expect_no_plate out '"missing/p.svg"' "$PROGRAM" leaf --plate missing/p.svg
+
+# No plate is saved if the picture can't be printed, even a small one that would fit in a buffer.
+expect_exit 1 sh -c '"$0" leaf --shapes 7 --plate lost.svg > /dev/full' "$PROGRAM"
+expect_text err "couldn't write the picture"
+"$PROGRAM" leaf --shapes 50000 --plate lost.svg | true
+test ! -e lost.svg
+
 expect_exit 0 "$PROGRAM" --help
 expect_text out usage
+expect_text out '--plate PATH'
