@@ -181,6 +181,37 @@ claim before design(_, options) {
   any cli.read<Options>(_, _, _, _, _) returned given { identical(options, given) }
 }
 
+// A plate is only saved once the picture is written, and never over that or the outline.
+claim before io.save(path, _) {
+  any cli.read<Options>(_, _, _, _, _) returned given {
+    io.is_same_file(given.outline.path(), path) returned false
+  }
+}
+
+claim before io.save(path, _) {
+  io.save_or_print returned _ and after io.save_or_print(out, _) returned _ {
+    io.is_same_file(out else standard_output(), path) returned false
+  }
+}
+
+// What's saved is the plate of the drawing and the outline that the picture was made from.
+claim before io.save(_, contents) {
+  any svg.write_plate(_, _) returned plate { contents == plate.page.bytes }
+}
+
+claim before svg.write_plate(sketch, picture) {
+  every svg.write(shown_sketch, shown) returned _ {
+    identical(sketch, shown_sketch) and identical(picture, shown)
+  } and svg.write returned _
+}
+
+// Asking for a plate never changes the fit or the drawing.
+pub proof fn plate_changes_no_design(grid: Grid, options: Options) {
+  claim if design(grid, options) returns asked {
+    design(grid, Options { ..options, plate: none }) returns plain and identical(asked, plain)
+  }
+}
+
 fn main() -> u8 {
   options = cli.read<Options>("ferns") catch e { return cli.report(e) }
   grid = read_grid(options) catch e { return io.report(2, "ferns: {e}") }

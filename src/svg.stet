@@ -109,17 +109,31 @@ fn Panel.view_of(self, outline: Outline, stamps: [Stamp]) -> Transform {
 
 // The smallest rectangle that holds each stamp's outline, without its rim.
 fn bounds_of(outline: Outline, stamps: [Stamp]) -> Bounds {
+  claim every stamp in stamps {
+    every ring in outline.rings {
+      every corner in ring { not is_beyond(result, stamp.transform.apply(corner)) }
+    }
+  }
+
   far = vec2(F64.infinity(), F64.infinity())
   var low = far, high = -far
-  corners = outline.rings.join([])
   for stamp in stamps {
-    for corner in corners {
-      point = stamp.transform.apply(corner)
-      (low, high) = (low.min(point), high.max(point))
+    for ring in outline.rings {
+      for corner in ring {
+        point = stamp.transform.apply(corner)
+        (low, high) = (low.min(point), high.max(point))
+      }
     }
   }
 
   Bounds { low, high }
+}
+
+spec fn is_beyond(bounds: Bounds, point: Point) -> Bool {
+  point.x < bounds.low.x
+    or point.x > bounds.high.x
+    or point.y < bounds.low.y
+    or point.y > bounds.high.y
 }
 
 fn uses_of(stamps: [Stamp]) -> Html {
