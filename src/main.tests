@@ -1,7 +1,9 @@
 // These tests run the real main on a simulated machine.
 import random
 import vectors { vec2 }
-import server/scenarios { CommandResult, check_all_or_nothing, read_file, run_command, write_file }
+import server/scenarios {
+  CommandResult, check_all_or_nothing, check_concurrent, read_file, run_command, write_file,
+}
 import ./coverage_model
 import ./ornament_model { Route }
 import ./placement { Point }
@@ -623,4 +625,9 @@ test "whatever fails, the plate is saved whole or not at all" with scenarios {
     if each(false, true) { write_file("p.svg", "an older plate") }
     check_all_or_nothing("{gasket} --plate p.svg")
   })
+}
+
+test "two runs may save plates under one name at the same time" with scenarios {
+  command = "square -n 1 --shapes 4 --plate p.svg"
+  with_tool(() => check_concurrent("{command} --fix 0,0,0,0.5", "{command} --fix 80,0,0,0.5"))
 }
