@@ -81,9 +81,13 @@ None.
   same size as such a shape.
 - Each half of the picture zooms out to show whatever spills beyond the frame.
 - Printing into the outline's file, as with `>>`, is refused like a wrong option.
-- A plate that would replace the outline is one that can't be saved, so the picture is still written.
+- A named pipe is refused as a plate. A device, such as `/dev/stdout` with `--out`, is written
+  directly, so it may get just a part.
+- If `--plate` names a folder, and the outline or `--out` is a link that leads out of that folder,
+  the command's access limits deny the link. It then exits with 2, and writes no picture.
 - If the plate isn't saved, the fit is still reported, with the message in place of the plate's line.
-- The plate's page isn't rounded as the report is. It's given to a millionth of a millimeter.
+- The plate's page isn't rounded as the report is. It's given to a millionth of a millimeter, and
+  the report rounds a half up.
 - The rim of an ornament that's one undivided leaf is 2 mm wide, so it reaches the edge of the
   plate's page, give or take the thousandth that positions are rounded to.
 - The exit code is 2 for a wrong option or outline, and 1 if the picture or the plate can't be

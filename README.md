@@ -2,7 +2,7 @@
 
 `ferns` fits a few shrunken copies of an outline back inside it, and repeats those placements to
 grow a leaf that's made of ever smaller leaves. It writes one SVG, with the collage on the left and
-the ornament on the right.
+the ornament on the right. It can also save the ornament alone, as a plate.
 
     stet build -o tmp/ferns
 
@@ -41,6 +41,7 @@ though a browser shows it through a visible `<use>`, as with a sprite sheet.
 | Option | Default | What it sets |
 |-|-|-|
 | `-o`, `--out PATH` | | Where to save the picture. Without it, the picture is printed. |
+| `--plate PATH` | | Where to save the ornament alone, as well. |
 | `-n`, `--copies N` | 5 | How many copies the collage has, with the fixed ones and their twins. |
 | `--fix X,Y,TURN,SCALE[,m]` | | A copy that never moves. `,m` mirrors it. Repeat it for more. |
 | `--shapes N` | 1200 | The most copies of the outline in the whole picture. More give smaller leaves. |
@@ -62,11 +63,23 @@ The fit is reported on standard error. To keep a copy that you like, give its nu
     score 6438: 6632 of 7102 cells covered, less 168 of spill and 26 of overlap
     1142 shapes drawn
 
-In a drawing program, the group `ornament` is the part to lift onto a bookplate. It holds `leaves`,
-and behind them `washes`, which are the pale larger shapes that they grew from.
-
 On four cores, five copies take a fraction of a second, 60 take 3 seconds and 300 take half a
-minute. A million shapes take 2 seconds and 300 MB of memory.
+minute. A million shapes take 2 seconds and 300 MB of memory, and their plate takes a second more.
+
+## Plates
+`--plate` also saves the ornament alone, as an SVG that you can place on a bookplate as it is.
+
+    tmp/ferns outlines/maple.txt -n 6 --symmetric --shapes 400 -o tmp/maple.svg --plate tmp/plate.svg
+
+The plate has the picture's `leaves`, and behind them its `washes`, which are the pale larger shapes
+that they grew from. It has no paper and no collage. The ornament is 100 mm on its longer side, not
+counting the rims, and has a margin of 2 mm all round. The report ends with the page's size:
+
+    plate 96.0x104.0 mm
+
+The picture comes first, and if that fails, no plate is saved. The plate replaces an older file
+without asking, but never the picture or the outline. If it isn't saved, the picture stays, and the
+command says why and exits with 1.
 
 ## Mirrored copies
 A placement that ends in `,m`, as in `--fix 48.3,87.4,59,0.314,m`, is flipped left to right about its
@@ -128,10 +141,15 @@ Proved for every input, unless the run panics or runs out of memory:
   the outline that was scored.
 - A file is only saved once the system has said that it isn't the outline's. The same is asked before
   printing to anything but a terminal, though there the command goes on if the system can't tell.
-  It asks before the search, so this doesn't cover a file that's moved or linked meanwhile. Nor does
-  it cover standard error, or your shell's `>`, which empties a file before the command starts.
-- No picture is printed or saved if the outline's file is refused. Which files are refused is only
-  tested.
+  For the picture it asks before the search. This doesn't cover a file that's moved or linked during
+  the run, or standard error, or your shell's `>`, which empties a file before the command starts.
+- No picture or plate is printed or saved if the outline's file is refused. Which files are refused
+  is only tested.
+- `--plate` changes neither the fit nor the list of shapes, and the plate is made from the same list
+  and outline as the picture. The rectangle that's measured for it holds every corner of the shapes
+  that are measured. That its page shows them all is only tested.
+- A plate is only saved after the picture is written, and after the system has then said that they
+  aren't the same file.
 
 Checked when the command starts: every scale is above 0 and below 1.
 
@@ -149,4 +167,6 @@ the geometry and the count of cells as given. So these are only tested:
 - The SVG and the report. Tests read the SVG back, and compare its outline, holes, copies, dots and
   ornament with a slow model's, for the placements in the report. They count the reported score
   afresh too, from the picture's own outline and under either fill rule.
-- That the SVG is what's printed or saved, and is saved whole or not at all.
+- The plate's SVG and its size. Tests read it back, compare its ornament with the picture's, and
+  measure its margins and rims. They also compare the picture with and without `--plate`.
+- That the SVG is what's printed or saved, and that it and the plate are saved whole or not at all.
