@@ -146,8 +146,8 @@ Proved for every input, unless the run panics or runs out of memory:
 - No picture or plate is printed or saved if the outline's file is refused. Which files are refused
   is only tested.
 - `--plate` changes neither the fit nor the list of shapes, and the plate is made from the same list
-  and outline as the picture. The rectangle that's measured for it holds every corner of the shapes
-  that are measured. That its page shows them all is only tested.
+  and outline as the picture. When shapes are measured, no corner of theirs is left outside the
+  rectangle. That the plate measures them all, and fits that rectangle on its page, is only tested.
 - A plate is only saved after the picture is written, and after the system has then said that they
   aren't the same file.
 
