@@ -116,12 +116,12 @@ middle copy that's off the axis. Where shapes overlap, the one on top may differ
 
 ## What's proved, and what isn't
 Proved for every input, unless the run panics or runs out of memory:
-- Each shape of the ornament but the first has a smaller recorded size than the one it came from,
-  and is made from that one by one of the placements. The growth always ends.
-- By those sizes, the largest shapes are the ones that are divided, and each gets every placement
-  just once. None under a thousandth of the outline is divided. A larger one is only left if there's
-  no room to divide it along with all that are as large. That last rule allows a billionth of the
-  outline for rounding.
+- The growth always ends. Each shape of the ornament but the first is made from an earlier one by one
+  of the placements, and is smaller than it. Here and below, a size is the number that the program
+  records for a shape.
+- The largest shapes are divided first, and each gets every placement just once. None under a
+  thousandth of the outline is divided. A larger one is only left whole if there's no room to divide
+  it along with all that are as large, give or take a billionth of the outline.
 - The ornament's list of washes and leaves is just what grows from the collage's placements and the
   outline's foot, in all the room that `--shapes` leaves.
 - The collage has just as many copies as you asked for, and each fixed one has exactly the numbers
@@ -129,27 +129,34 @@ Proved for every input, unless the run panics or runs out of memory:
   `--max-scale`, or is mirrored without `--mirror` or `--symmetric`.
 - With `--symmetric`, every copy is a middle one or has an exact twin of its own, and never both.
   Twins have one color in the collage. A free middle copy is upright, unmirrored and on the axis.
-  These take as given how far a copy's center line is from its foot, which is only tested.
-- Whatever grows from one twin grows from the other, by the same placements and to the same recorded
-  size, wherever the growth stops. That it's drawn as a mirror image, in one color, is only tested.
+  Finding a copy's center line is only tested.
+- Whatever grows from one twin grows from the other, by the same placements and to the same size,
+  wherever the growth stops. That it's drawn as a mirror image, in one color, is only tested.
 - An adjustment moves one copy or one pair. It's kept if it raises the score, and otherwise changes
   nothing. That score is always what a fresh count of the placements would give.
 - A search that may mirror scores at least as well as the same search that may not.
-- Each climb of the search ends at its first guess or at a higher score. The result scores at least
-  as well as every climb, and so as every first guess.
+- The search adjusts several first guesses, and none of them ends with a lower score than it
+  began with. The result scores at least as well as the best of them does at its end.
 - The list of shapes to draw is never longer than `--shapes`. The SVG writer is given that list, and
   the outline that was scored.
-- A file is only saved once the system has said that it isn't the outline's. The same is asked before
-  printing to anything but a terminal, though there the command goes on if the system can't tell.
-  For the picture it asks before the search. This doesn't cover a file that's moved or linked during
-  the run, or standard error, or your shell's `>`, which empties a file before the command starts.
 - No picture or plate is printed or saved if the outline's file is refused. Which files are refused
   is only tested.
-- `--plate` changes neither the fit nor the list of shapes, and the plate is made from the same list
-  and outline as the picture. When shapes are measured, no corner of theirs is left outside the
-  rectangle. That the plate measures them all, and fits that rectangle on its page, is only tested.
-- A plate is only saved after the picture is written, and after the system has then said that they
-  aren't the same file.
+- A picture or plate is only saved once the system has said that its file isn't the outline's. The
+  same is asked before printing to anything but a terminal, though there the command goes on if the
+  system can't tell.
+- A plate is only saved after the picture is written, and once the system has said that they aren't
+  the same file.
+- For a given outline, `--plate` changes neither the fit nor the list of shapes. The plate is made
+  from the same list and outline as the picture. That the picture is still written, with the same
+  bytes, is only tested, and a `--plate` that names a folder can prevent it (see NOTES.md).
+- The rectangle that's measured around some shapes holds all their corners. That the plate is cropped
+  to its ornament, with nothing cut off, is only tested.
+
+Asking the system whether two files are the same can't protect you from:
+- A file that's moved or linked during the run. The picture's file is checked before the search.
+- Your shell's `>`, which empties a file before the command starts, or standard error that's sent to
+  the outline.
+- A pipe. With `--plate p.svg | tee p.svg`, the plate replaces the picture.
 
 Checked when the command starts: every scale is above 0 and below 1.
 
