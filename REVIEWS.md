@@ -79,3 +79,86 @@ A good file is refused, with a message:
 
 Two more seem harmless: the three of six equal shapes that NOTES.md gives, and the blank picture for
 a copy that's fixed 2,000,000,000 units away.
+
+## 2027-01-08, at 82d4319
+A second look, at what the review above left out. The code hasn't changed, so its bugs and gaps
+still stand. I found two more bugs in reading unusual SVG files, and two more ways into its bug 1.
+I found none in path data, the fit, the growth or saving files.
+
+### What I tried
+- 1,500 random paths, with every command and way of writing numbers. 15 were refused as too thin,
+  and the rest have the shape that Chromium gives them.
+- 600 random commands without `--plate`, against a build from before the ticket. The pictures,
+  reports and exit codes are the same, byte for byte. The 569 ornaments agree with a separate model
+  that has exact sizes, and 50 symmetric ones mirror in shape and color (40 shapes sampled in each).
+- About 60 SVG files beside Chromium's view of them, with prefixes, CDATA, comments, scripts and odd
+  CSS. One SVG cut at each of its bytes, which is always refused. Odd point lists and extreme arcs.
+- About 45 odd options and file names, appending redirects, signals during the search, kills around
+  a save, an outline that's removed or replaced during a run, and one, two and four cores.
+- Outlines with a known perfect fit. A square and a triangle score 97% of it or more, and an L of
+  four copies 84%. A hatched leaf of 200 strokes takes 33 s, and an SVG with a 60 MB photo 1 s.
+
+### Bugs
+Save each file as `leaf.svg`, and run `ferns leaf.svg -n 1 --fix 0,0,0,0.5 --shapes 3`.
+
+**3. An SVG whose tags have a namespace prefix is refused or misread.** Python's ElementTree saves
+any SVG like this by default:
+
+    <ns0:svg xmlns:ns0="http://www.w3.org/2000/svg"><ns0:path d="M5 10L0 5 5 0 10 5Z"/></ns0:svg>
+
+- Right: a picture of the diamond. It's an SVG with one path, Chromium shows it, and neither page
+  rules out a prefix.
+- Seen: exit code 2, and `an SVG file has to have just one <path> or <polygon>, so combine yours into
+  one`, though there's nothing to combine.
+
+If only some tags have a prefix, the wrong shape is grown with no warning:
+
+    <svg xmlns="http://www.w3.org/2000/svg" xmlns:svg="http://www.w3.org/2000/svg">
+      <path d="M5 10L0 5 5 0 10 5Z"/><svg:path d="M0 0H3V3H0Z"/></svg>
+
+- Right: a refusal. Chromium shows both paths, and NOTES.md says that a file with several is refused.
+- Seen: exit code 0, and the diamond alone. Likewise, a file's only `<path>` is grown when it's in an
+  `<svg:clipPath>`, though README.md says that it's refused as hidden.
+
+**4. A style sheet's rules are missed after a `url()` that has `/*` in it.** This one is minor, since
+few files will have that.
+
+    <svg xmlns="http://www.w3.org/2000/svg">
+      <style>.x{background:url(a/*.png)} path{fill-rule:evenodd}</style>
+      <path d="M0 0H10V10H0Z M3 3H7V7H3Z"/></svg>
+
+- Right: a square with a hole, and `score 3456`, as with `url(a/b.png)`. CSS has no comments inside a
+  `url()`, and README.md says that a sheet's last `fill-rule` counts.
+- Seen: exit code 0, a solid square, and `score 6400`. A `path{transform:scale(1,.5)}` in that place
+  is missed too, so a leaf that Chromium squashes is grown unsquashed, and not refused.
+
+**More of bug 1.** Chromium shows each of these twice as wide as it's tall, so each should be refused.
+Both exit with 0, and grow a square diamond. The second is refused once its `<metadata>` is removed.
+
+    <svg xmlns="http://www.w3.org/2000/svg" style="width:200px;height:100px" viewBox="0 0 10 10"
+      preserveAspectRatio="none"><path d="M5 10L0 5 5 0 10 5Z"/></svg>
+
+    <svg xmlns="http://www.w3.org/2000/svg" width="200" height="100"><metadata><p>x</p></metadata>
+      <svg viewBox="0 0 10 10" preserveAspectRatio="none"><path d="M5 10L0 5 5 0 10 5Z"/></svg></svg>
+
+### Gaps for the owner to decide
+I saw each of these. README.md and NOTES.md don't name them, except where I say so.
+
+The wrong shape is shown or grown, with no warning:
+- **Two plates in one document take the first one's leaf.** Each names its shape `outline`. With a
+  maple's plate and then a fern's written into one web page, the fern is made of maple leaves, and
+  is cut off at its sides. Plates that are placed by `<img>` are right. I had no drawing program to try.
+- A stray speck in the path counts, even if it's off the SVG's page. With `M100 0h2v2h-2z` added to
+  the diamond on a page that's 10 wide, the leaf is a tenth of the frame, and is fitted on 121 cells.
+- A path is read whole though an inner `<svg>` crops it. It's also read if it's the branch of a
+  `<switch>` that isn't shown, and a `<polygon>` with a stray `d` is read from that, not its points.
+- A sheet's `path{fill-rule:evenodd}` loses to the attribute `fill-rule="nonzero"`, as README.md
+  says. In a browser it wins, so a hole is filled.
+- A list of points has one ring, so a hole that's given after a blank line is joined to the edge. A
+  list that's cut short inside its last number is taken as it is.
+
+A file with one visible leaf is refused, with a message. NOTES.md allows all of these:
+- Its other path is hidden: an arrowhead's marker, a page's clip, a hidden layer or an empty `d`. The
+  advice to combine them into one would spoil the leaf.
+- Its transform is `matrix(1,0,0,1,0,0)`, which changes nothing, or a flip, as tracing programs write.
+- It's a definition with one visible `<use>`, and another in a mask.
