@@ -7,7 +7,7 @@ import server/scenarios {
 import ./coverage_model
 import ./ornament_model { Route }
 import ./placement { Point }
-import ./svg_reader { Label, Matrix, check_plate, is_near, read_page }
+import ./svg_reader { Label, Matrix, check_plate, is_near, linked_shapes, read_page }
 
 const square = "M0 0 H1 V1 H0"
 
@@ -630,4 +630,13 @@ test "whatever fails, the plate is saved whole or not at all" with scenarios {
 test "two runs may save plates under one name at the same time" with scenarios {
   command = "square -n 1 --shapes 4 --plate p.svg"
   with_tool(() => check_concurrent("{command} --fix 0,0,0,0.5", "{command} --fix 80,0,0,0.5"))
+}
+
+test "two plates in one web page each keep their own leaf" with scenarios {
+  with_tool(() => {
+    _ = report_of("leaf -n 1 --fix 47,60,0,0.5 --shapes 4 --plate first.svg")
+    _ = report_of("kite -n 1 --fix 47,60,0,0.5 --shapes 4 --plate second.svg")
+    (first, second) = (contents_of("first.svg"), contents_of("second.svg"))
+    expect linked_shapes(first + second) == linked_shapes(first) + linked_shapes(second)
+  })
 }

@@ -148,6 +148,18 @@ fn numbers(text: Str) -> List<F64> {
   text.split(',').map(part => part.to_float() else panic("it's a number"))
 }
 
+// Returns the element that each <use> shows. In a web page, that's the first one with its id.
+pub fn linked_shapes(page: Str) -> List<html.Tag> {
+  var by_id = Map<Text, html.Tag>(), links = List<Text>()
+  for token in html.tokens(page) {
+    :start(tag) = token else continue
+    if tag.get("id") is some(id) and not by_id.has("#{id}") { by_id["#{id}"] = tag }
+    if tag.get("xlink:href") is some(link) { links.push(link) }
+  }
+
+  links.map(link => copy (by_id.get(link) else panic("a link leads somewhere")))
+}
+
 // The file's positions have three decimal places.
 pub fn is_near(a: Point, b: Point) -> Bool { (a - b).length() < 0.002 }
 
