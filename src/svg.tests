@@ -1,5 +1,6 @@
+import ./fill_rule
 import ./placement { Placement }
-import ./svg_reader { Label, Page, check_plate, is_near, read_page }
+import ./svg_reader { Label, Page, check_plate, is_near, linked_shapes, read_page }
 
 expect hex(colors.rgb(0, 15, 255)) == "#000fff"
 expect [100.0, 0.25, -0.0001].map(value => number(value, 3)) == ["100", "0.25", "0"]
@@ -144,4 +145,26 @@ test "a viewer can follow a plate's links to its outline" {
   root = write_plate(triangle(), picture).page.cut('>').0
   expect root.contains(` xmlns="http://www.w3.org/2000/svg"`)
   expect root.contains(` xmlns:xlink="http://www.w3.org/1999/xlink"`)
+}
+
+// There are so few of these that they often match, or differ only in a corner or the fill rule.
+data Sketch { has_long_stalk: Bool, has_wide_hole: Bool, fill_rule: fill_rule.FillRule }
+
+fn Sketch.outline(self) -> Outline {
+  stalk = if @has_long_stalk { "10.001" } else { "10" }
+  hole = if @has_wide_hole { "7" } else { "6" }
+  path = "M5 {stalk}L0 5 5 0 10 5Z M3 4H{hole}V6Z"
+  outline.parse("<svg><path fill-rule='{@fill_rule}' d='{path}'/></svg>")
+}
+
+test "pasted plates show what they do alone, and so does a picture anywhere among them" (
+  plates: List<Sketch>,
+  pictured: Sketch,
+  place: u8,
+) {
+  (whole, part) = (stamp("25,100,0,0.9"), stamp("25,100,0,0.5"))
+  picture = Drawing { silhouette: whole, copies: [part], washes: [whole], leaves: [part] }
+  var files = plates.map(sketch => write_plate(sketch.outline(), picture).page)
+  files.insert(Int(place) % (files.size + 1), write(pictured.outline(), picture))
+  expect linked_shapes(files.join("")) == files.flat_map(linked_shapes)
 }
