@@ -25,6 +25,7 @@ None.
 15. The plate shows just the ornament that the picture shows, and none of it is cut off.
 16. Asking for a plate never changes the picture or the fit.
 17. A plate is only saved once the picture is written, whole or not at all, and never over the picture.
+18. A plate looks the same, whatever other plates share its page.
 
 ## Other rules that a user would notice
 - The outline is centered in a frame that's 100 wide, and its longer side fills it. y runs down.
@@ -86,6 +87,8 @@ None.
 - If `--plate` names a folder, and the outline or `--out` is a link that leads out of that folder,
   the command's access limits deny the link. It then exits with 2, and writes no picture.
 - If the plate isn't saved, the fit is still reported, with the message in place of the plate's line.
+- A plate's shape has the id `outline-` and a 63-bit hash of its path and fill rule. A picture's is
+  just `outline`, so two pictures can't be pasted into one page.
 - The plate's page isn't rounded as the report is. It's given to a millionth of a millimeter, and
   the report rounds a half up.
 - The rim of an ornament that's one undivided leaf is 2 mm wide, so it reaches the edge of the

@@ -77,6 +77,9 @@ counting the rims, and has a margin of 2 mm all round. The report ends with the 
 
     plate 96.0x104.0 mm
 
+You can paste the text of several plates into one web page, along with one picture, and each looks
+as it does alone.
+
 The picture comes first, and if that fails, no plate is saved. The plate replaces an older file
 without asking, but never the picture or the outline. If it isn't saved, the picture stays, and the
 command says why and exits with 1.
@@ -176,4 +179,5 @@ the geometry and the count of cells as given. So these are only tested:
   afresh too, from the picture's own outline and under either fill rule.
 - The plate's SVG and its size. Tests read it back, compare its ornament with the picture's, and
   measure its margins and rims. They also compare the picture with and without `--plate`.
+- That plates can share a page. Tests paste them together, and follow each shape's link.
 - That the SVG is what's printed or saved, and that it and the plate are saved whole or not at all.

@@ -3,6 +3,7 @@
 import colors { Color }
 import markup
 import vectors { vec2 }
+import xxh
 import ./drawing { Drawing, Stamp, ink, paper, wash_edge }
 import ./outline { Outline, frame_size }
 import ./placement { Point, Transform }
@@ -25,16 +26,23 @@ pub data Plate { width: Millimeters, height: Millimeters, page: Text }
 const plate_ornament_size = 100.0
 const plate_margin = 2.0
 
+// The id of the outline's definition. The hash is an Int, since Html takes no text in a link.
+type OutlineId = plain | hashed(Int)
+
+fn OutlineId.text(self) -> Text {
+  if self is :hashed(hash) { "outline-{hash}" } else { "outline" }
+}
+
 pub fn write(outline: Outline, picture: Drawing) -> Text {
   view = ornament_panel.view_of(outline, picture.washes + picture.leaves)
   page: Html = """
     <svg xmlns="http://www.w3.org/2000/svg" xmlns:xlink="http://www.w3.org/1999/xlink"
       width="1400" height="900" viewBox="0 0 1400 900" stroke-linejoin="round">
     <title>A collage, and the ornament that grows from it</title>
-    <defs>{definition(outline)}</defs>
+    <defs>{definition(outline, :plain)}</defs>
     <rect width="1400" height="900" fill="{hex(paper)}"/>
     {collage_group(outline, picture)}
-    {ornament_group(picture, matrix(view))}
+    {ornament_group(picture, matrix(view), :plain)}
     </svg>
 
     """
@@ -52,16 +60,23 @@ pub fn write_plate(outline: Outline, picture: Drawing) -> Plate {
 
   // The zoom keeps all its digits. Rounding it would push a far-flung copy off the page.
   view = "matrix({zoom},0,0,{zoom},{point_text(margin - low * zoom)})"
+  id = plate_outline_id(outline)
   page: Html = """
     <svg xmlns="http://www.w3.org/2000/svg" xmlns:xlink="http://www.w3.org/1999/xlink"
       width="{across}mm" height="{down}mm" viewBox="0 0 {across} {down}" stroke-linejoin="round">
     <title>An ornament</title>
-    <defs>{definition(outline)}</defs>
-    {ornament_group(picture, view)}
+    <defs>{definition(outline, id)}</defs>
+    {ornament_group(picture, view, id)}
     </svg>
 
     """
   Plate { width, height, page: page.xml() }
+}
+
+// Plates may be pasted into one page, where a link leads to the first element with its id. So the
+// id is a hash of the definition, and two plates share one only if either's shape will do.
+fn plate_outline_id(outline: Outline) -> OutlineId {
+  :hashed(Int(xxh.xxh64(definition(outline, :plain).xml()) >> 1))
 }
 
 fn millimeters(length: F64) -> Millimeters {
@@ -69,10 +84,10 @@ fn millimeters(length: F64) -> Millimeters {
 }
 
 // The fill rule goes on the path itself, so that every shape has it, even in another drawing.
-fn definition(outline: Outline) -> Html {
+fn definition(outline: Outline, id: OutlineId) -> Html {
   match outline.fill_rule {
-    :nonzero => "<path id=\"outline\" d=\"{path_text(outline)}\"/>"
-    :evenodd => "<path id=\"outline\" fill-rule=\"evenodd\" d=\"{path_text(outline)}\"/>"
+    :nonzero => "<path id=\"{id.text()}\" d=\"{path_text(outline)}\"/>"
+    :evenodd => "<path id=\"{id.text()}\" fill-rule=\"evenodd\" d=\"{path_text(outline)}\"/>"
   }
 }
 
@@ -81,21 +96,21 @@ fn collage_group(outline: Outline, picture: Drawing) -> Html {
     <g id="collage" transform="{matrix(collage_panel.view_of(outline, picture.copies))}"
       font-family="Georgia, serif" font-size="3" text-anchor="middle" fill="{hex(ink)}">
     <g stroke="{hex(ink)}" stroke-width="0.3">
-    {uses_of([picture.silhouette])}<g fill-opacity="0.65">
-    {uses_of(picture.copies)}</g></g>
+    {uses_of([picture.silhouette], :plain)}<g fill-opacity="0.65">
+    {uses_of(picture.copies, :plain)}</g></g>
     {ruler()}
     {foot_labels(outline, picture.copies)}</g>
     """
 }
 
 // A rim of paper round each leaf keeps it apart from those that it overlaps.
-fn ornament_group(picture: Drawing, view: Str) -> Html {
+fn ornament_group(picture: Drawing, view: Str, id: OutlineId) -> Html {
   """
     <g id="ornament" transform="{view}">
     <g id="washes" stroke="{hex(wash_edge)}" stroke-width="0.2">
-    {uses_of(picture.washes)}</g>
+    {uses_of(picture.washes, id)}</g>
     <g id="leaves" stroke="{hex(paper)}" stroke-width="4" paint-order="stroke">
-    {uses_of(picture.leaves)}</g></g>
+    {uses_of(picture.leaves, id)}</g></g>
     """
 }
 
@@ -136,13 +151,16 @@ spec fn is_beyond(bounds: Bounds, point: Point) -> Bool {
     or point.y > bounds.high.y
 }
 
-fn uses_of(stamps: [Stamp]) -> Html {
+fn uses_of(stamps: [Stamp], id: OutlineId) -> Html {
   var elements: Html = ""
   for stamp in stamps {
-    elements.add("""
-      <use xlink:href="#outline" transform="{matrix(stamp.transform)}" fill="{hex(stamp.color)}"/>
-
-      """)
+    (transform, fill) = (matrix(stamp.transform), hex(stamp.color))
+    elements.add(match id {
+      :plain => "<use xlink:href=\"#outline\" transform=\"{transform}\" fill=\"{fill}\"/>\n"
+      :hashed(hash) => {
+        "<use xlink:href=\"#outline-{hash}\" transform=\"{transform}\" fill=\"{fill}\"/>\n"
+      }
+    })
   }
 
   elements

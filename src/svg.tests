@@ -43,7 +43,7 @@ test "a shape is filled with its own color" {
     color,
   })
 
-  expect uses_of(stamps).xml().lines() is [first, second]
+  expect uses_of(stamps, :plain).xml().lines() is [first, second]
     and first.contains(`fill="#010203"`)
     and second.contains(`fill="#fa0010"`)
 }

@@ -26,6 +26,7 @@ pub data Page {
   size: Point = vec2(0.0, 0.0),
   unit: Text = "",
   elements: Set<Text> = Set(),  // each kind that the file has
+  outline_id: Text = "",
   rings: List<List<Point>> = [],
   fill_rules: Set<Text> = Set(),  // each rule that some shape is filled by
   views: List<Matrix> = [],
@@ -59,7 +60,8 @@ pub fn read_page(svg: Str) -> Page {
 
         fill_rule = tag.get("fill-rule") else outer.fill_rule
         scope = Scope { group: tag.get("id") else outer.group, matrix, fill_rule }
-        if tag.name == "path" and scope.group == "outline" {
+        if tag.name == "path" and tag.get("id") is some(id) {
+          page.outline_id = id
           page.rings = rings_of(tag, matrix)
           outline_rule = tag.get("fill-rule")
         }
@@ -101,7 +103,7 @@ fn Page.measure(edit self, root: html.Tag) {
 }
 
 fn Page.add_use(edit self, tag: html.Tag, scope: Scope) {
-  expect tag.get("xlink:href") == "#outline"
+  expect tag.get("xlink:href") == "#{@outline_id}"
   @fills.get_or_insert(scope.group, []).push(tag.get("fill") else panic("a shape has a color"))
   match scope.group {
     "collage" => @collage.push(scope.matrix)
@@ -169,8 +171,11 @@ pub fn check_plate(plate: Str, picture: Str) -> Point {
   expect page.unit == "mm" and page.views.size == 1 and page.collage.is_empty()
   expect page.elements == Set.of(["svg", "title", "defs", "path", "g", "use"])
   expect plate.count("<path") == 1
-  expect between(plate, "<defs>", "</defs>") == between(picture, "<defs>", "</defs>")
-  expect ornament_in(plate) == ornament_in(picture)
+
+  // Only the outline's id differs.
+  renamed = plate.replace(page.outline_id, "outline")
+  expect between(renamed, "<defs>", "</defs>") == between(picture, "<defs>", "</defs>")
+  expect ornament_in(renamed) == ornament_in(picture)
 
   // It's neither stretched, turned nor flipped.
   view = page.views[0]

@@ -31,7 +31,7 @@ expect_shapes 1190 1200 leaf --fix 9e12,-9e12,9e12,0.999999
 for fix in 50,60,0,0.6 9e12,-9e12,9e12,0.999999; do
   expect_shapes 490000 500000 leaf --fix "$fix" --rounds 100 --plate plate.svg
   sed -n '/<g id="washes"/,$p' out.svg > ornament
-  sed -n '/<g id="washes"/,$p' plate.svg | cmp - ornament
+  sed -n '/<g id="washes"/,$p' plate.svg | sed 's/"#outline-[0-9]*"/"#outline"/' | cmp - ornament
   tail -n 1 err | grep -q '^plate .*104\.0'
 done
 
