@@ -298,3 +298,13 @@ test "a symbol in a hidden sprite sheet is refused, though its <use> is visible"
   sheet = "<svg style='display:none'><symbol id='sprite'>{original()}</symbol></svg>"
   expect is_refused_as_hidden("{sheet}<use href='#sprite'/>")
 }
+
+test "a whole file with some HTML in it isn't called cut short" {
+  path = "<path d='{triangle}'/>"
+  xhtml = "xmlns='http://www.w3.org/1999/xhtml'"
+  body = each(
+    "{path}<foreignObject><{each("textarea", "style")} {xhtml}/></foreignObject>",
+    "<metadata><p>x</p></metadata><title/><style/>{path}",
+  )
+  expect only_path("<svg xmlns='http://www.w3.org/2000/svg'>{body}</svg>").text == triangle
+}
