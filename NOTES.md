@@ -49,7 +49,8 @@ None.
 - A path that's hidden is called that, even if it's also transformed or repeated.
 - A viewport with `preserveAspectRatio="none"` is refused if it stretches the path by more than 1%,
   or if it's inside another and has no size of its own.
-- An SVG that lacks its closing `</svg>` is refused.
+- An SVG that lacks its closing `</svg>` is refused. Otherwise it needn't be well-formed XML, and it
+  may be part of a web page. Any tag that ends in `/>` is an empty element.
 - An outline that's too thin to hold a cell's center is refused, and so is one with numbers beyond
   1e150 or a size under 1e-150.
 - The grid has 160 by 160 cells on the frame, and goes on beyond it. Spill counts once for each copy

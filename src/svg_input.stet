@@ -1,7 +1,7 @@
 // Finds the outline in an artist's SVG file, and refuses a file that would be misread.
-import html
 import html/css_syntax
 import ./fill_rule { FillRule }
+import ./svg_tree { Tag }
 
 const letters = ascii_set_where(c => c.is_letter())
 const declaration_ends = ascii_set(";\{}")
@@ -22,7 +22,7 @@ pub Problem is Shown {
 }
 
 // An element is hidden by its own tag, or by that of any element around it.
-data Element { tag: html.Tag, parent: Size?, is_hidden: Bool }
+data Element { tag: Tag, parent: Size?, is_hidden: Bool }
 
 data Document { elements: List<Element>, style_sheets: Text }
 
@@ -47,28 +47,19 @@ pub fn only_path(svg: Str) -> FilledPath {
 }
 
 fn read_document(svg: Str) -> Document {
-  tokens = html.tokens(svg)
-  starts =
-    tokens.count(token => token is :start(tag) and tag.name == "svg" and not tag.is_self_closing)
-  if tokens.count(token => token is :end("svg")) < starts { fail Problem.cut_short }
-
+  nodes = svg_tree.read(svg) else fail Problem.cut_short
   var elements = List<Element>(), style_sheets = ""
-  var open: Size? = none
-  for token in tokens {
-    if token is :start(tag) {
-      is_hidden = (open is some(at) and elements[at].is_hidden) or hides(tag)
-      elements.push(Element { tag, parent: open, is_hidden })
-      if not tag.is_self_closing { open = elements.size - 1 }
-    } else if open is some(at) {
-      if token is :text(text) and elements[at].tag.name == "style" { style_sheets.add(text) }
-      if token is :end(_) { open = elements[at].parent }
-    }
+  for node in take nodes {
+    svg_tree.Node { tag, parent, text } = take node
+    if tag.name == "style" { style_sheets.add(text) }
+    is_hidden = (parent is some(at) and elements[at].is_hidden) or hides(tag)
+    elements.push(Element { tag, parent, is_hidden })
   }
 
   Document { elements, style_sheets }
 }
 
-fn hides(tag: html.Tag) -> Bool {
+fn hides(tag: Tag) -> Bool {
   tag.name is "clippath" | "mask" | "marker" | "pattern"
     or values_on(tag, "display").first() is some("none")
 }
@@ -84,7 +75,7 @@ fn Document.shows(self, path: Element) -> Bool {
 
 // Returns the tags that decide how the path is shown, and fails if it's shown more than once. A
 // definition isn't shown where it stands, so it may have one <use>.
-fn Document.tags_that_place(self, path: Element) -> List<html.Tag> {
+fn Document.tags_that_place(self, path: Element) -> List<Tag> {
   tags = @ancestry(path)
   match @clones_of(tags) {
     [] => tags
@@ -96,7 +87,7 @@ fn Document.tags_that_place(self, path: Element) -> List<html.Tag> {
   }
 }
 
-fn holds_definitions(tag: html.Tag) -> Bool { tag.name is "defs" | "symbol" }
+fn holds_definitions(tag: Tag) -> Bool { tag.name is "defs" | "symbol" }
 
 fn Document.fill_rule_of(self, path: Element) -> FillRule {
   on_tags = @inheritance(path).flat_map(tag => values_on(tag, "fill-rule"))
@@ -106,20 +97,20 @@ fn Document.fill_rule_of(self, path: Element) -> FillRule {
 
 // Returns the path's tag and those that it inherits from, nearest first. Above the element that a
 // <use> names, those are the <use>'s, and not the ones where that element stands.
-fn Document.inheritance(self, path: Element) -> List<html.Tag> {
+fn Document.inheritance(self, path: Element) -> List<Tag> {
   tags = @ancestry(path)
   [clone] = @clones_of(tags) else return tags
   named = tags.find_where(tag => tag.get("id") == used_id(clone.tag)) else panic("it's their clone")
   tags[..=named] + @ancestry(clone)
 }
 
-fn Document.clones_of(self, originals: [html.Tag]) -> List<Element> {
+fn Document.clones_of(self, originals: [Tag]) -> List<Element> {
   ids = Set.of(originals.filter_map(tag => tag.get("id")))
   @elements.filter(element => used_id(element.tag) is some(id) and ids.has(id))
 }
 
 // Returns the id of the element that a <use> shows. A file may give XLink any prefix.
-fn used_id(tag: html.Tag) -> Str? {
+fn used_id(tag: Tag) -> Str? {
   if tag.name != "use" { return none }
   if tag.get("href") is some(link) { return link.trim().strip_prefix("#") }
   at = try tag.attributes.find_where(((name, _)) => name.ends_with(":href"))
@@ -127,8 +118,8 @@ fn used_id(tag: html.Tag) -> Str? {
 }
 
 // Returns an element's tag, and those of all that it's inside.
-fn Document.ancestry(self, element: Element) -> List<html.Tag> {
-  var tags: List<html.Tag> = [element.tag], next = element.parent
+fn Document.ancestry(self, element: Element) -> List<Tag> {
+  var tags: List<Tag> = [element.tag], next = element.parent
   while next is some(at) {
     tags.push(@elements[at].tag)
     next = @elements[at].parent
@@ -137,14 +128,14 @@ fn Document.ancestry(self, element: Element) -> List<html.Tag> {
   tags
 }
 
-fn changes_shape(tag: html.Tag) -> Bool {
+fn changes_shape(tag: Tag) -> Bool {
   if tag.get("transform") is some(transform) and not is_plain_move(transform) { return true }
   if tag.get("style") is some(style) and css_changes_shape(style) { return true }
   stretches(tag)
 }
 
 // Whether this is a viewport that's told to fill a box of other proportions than its own.
-fn stretches(tag: html.Tag) -> Bool {
+fn stretches(tag: Tag) -> Bool {
   fit = tag.get("preserveaspectratio") else return false
   view_box = tag.get("viewbox") else return false
   if not fit.contains("none") { return false }
@@ -152,12 +143,12 @@ fn stretches(tag: html.Tag) -> Bool {
     view_box.replace(",", " ").words().filter_map(word => word.to_float()) else return false
 
   // With no size of its own, an inner viewport fills the one around it.
-  ratio = aspect_ratio(tag) else return tag.foreign
+  ratio = aspect_ratio(tag) else return tag.is_in_drawing
   (ratio * height / width - 1.0).abs() > max_stretch
 }
 
 // Returns none unless the width and the height are lengths in the same unit.
-fn aspect_ratio(tag: html.Tag) -> F64? {
+fn aspect_ratio(tag: Tag) -> F64? {
   (width, height) = (try tag.get("width"), try tag.get("height"))
   unit = width.trim_prefix(width.trim_chars(letters))
   across = try width.strip_suffix(unit)?.to_float()
@@ -174,7 +165,7 @@ fn css_changes_shape(css: Str) -> Bool {
 }
 
 // Returns the values that a tag gives a property, strongest first. Its style beats its attribute.
-fn values_on(tag: html.Tag, property: Str) -> List<Text> {
+fn values_on(tag: Tag, property: Str) -> List<Text> {
   var values = values_in(tag.get("style") else "", property)
   if tag.get(property) is some(value) { values.push(plain_css(value).trim()) }
   values
