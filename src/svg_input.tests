@@ -370,3 +370,17 @@ test "an SVG in a web page is read, though the page isn't XML" {
   )
   expect only_path(page).text == triangle
 }
+
+const svg_namespace = "http://www.w3.org/2000/svg"
+
+test "a file whose tags all have a prefix is read" {
+  svg = "<ns0:svg xmlns:ns0='{svg_namespace}'><ns0:path d='{triangle}'/></ns0:svg>"
+  expect only_path(svg).text == triangle
+}
+
+test "a second path or a clip isn't missed because it has a prefix" {
+  root = "<svg xmlns='{svg_namespace}' xmlns:svg='{svg_namespace}'>"
+  path = "<path d='{triangle}'/>"
+  expect only_path("{root}{path}<svg:path d='M0 0H3V3H0Z'/></svg>") fails Problem.not_one_path
+  expect only_path("{root}<svg:clipPath>{path}</svg:clipPath></svg>") fails Problem.hidden
+}
