@@ -14,6 +14,7 @@ the ornament on the right. It can also save the ornament alone, as a plate.
 ## The outline
 The file may be an SVG with one `<path>` or `<polygon>`, bare SVG path data, or a list of `x,y`
 points, in any units. Its first point is its *foot*, so start drawing at the bottom of the stalk.
+An SVG's tags may have any prefix that stands for SVG, as in `<ns0:path>`.
 
 In a file of only numbers and comments, each line has to hold whole pairs, so `x,y,z` rows are
 refused. But decimal commas or four columns can't be told from more points, and give a wrong outline.

@@ -2,11 +2,16 @@
 // well formed, since the SVG may be part of a web page, or have been copied from one.
 import html
 import html/scan
+import ./namespaces { Namespaces }
+
+const svg_namespace = "http://www.w3.org/2000/svg"
+const html_namespace = "http://www.w3.org/1999/xhtml"
 
 const separators = ascii_set(" \t\n\r\u{c}/")
 const name_ends = ascii_set(" \t\n\r\u{c}/>")
 
-// Names are in lower case. A tag is in a drawing if SVG lays it out, and not HTML or the window.
+// Names are in lower case. A tag's own has no prefix, and is empty if it means nothing to an SVG.
+// A tag is in a drawing if SVG lays it out, and not HTML or the window.
 pub data Tag { name: Text, attributes: List<(Text, Text)>, is_in_drawing: Bool }
 
 pub fn Tag.get(self, name: Str) -> Str? {
@@ -24,23 +29,41 @@ pub fn read(source: Str) -> List<Node>? {
   if reader.open_svgs > 0 { none } else { take reader.nodes }
 }
 
-type Reader { rest: Str, nodes: List<Node> = [], open: Size? = none, open_svgs: Int = 0 }
+// What an open element sets for its contents.
+data Scope { written_name: Text, prefixes: List<Text>, holds_drawing: Bool }
+
+type Reader {
+  rest: Str,
+  nodes: List<Node> = [],
+  parent: Size? = none,
+  open_svgs: Int = 0,
+  scopes: List<Scope> = [],
+  scope_counts: Map<Text, Int> = Map(),  // by name, so that a stray end tag needs no search
+  namespaces: Namespaces = Namespaces.new(),
+  root_namespace: Text = "",  // that of the outermost <svg>, if it has no prefix
+}
 
 fn Reader.read_next(edit self) {
   if @open_svgs > 0 and @rest.strip_prefix("<![CDATA[") is some(section) {
     (text, after) = section.cut_text("]]>")
     @add_text(text)
     @rest = after else ""
-    return
+  } else if opens_tag(@rest, "<") {
+    if @read_tag("<") is some(written) { @start(written) }
+  } else if opens_tag(@rest, "</") {
+    if @read_tag("</") is some(written) { @end(written.name) }
+  } else if scan.markup_at(@rest, 0) is :comment {
+    comment = @advance(scan.comment(@rest, 0).end)
+    if not comment.starts_with("<!--") { @namespaces.read_entity(comment) }
+  } else {
+    @add_text(html.unescape(@advance(1 + @rest.bytes[1..].find_or_end('<'))))
   }
+}
 
-  match scan.markup_at(@rest, 0) {
-    :start_tag => if @read_tag("<") is some(written) { @start(written) }
-    :end_tag => if @read_tag("</") is some(written) { @end(written.name) }
-    :empty_end_tag => _ = @advance("</>".size)
-    :comment => _ = @advance(scan.comment(@rest, 0).end)
-    :text => @add_text(html.unescape(@advance(1 + @rest.bytes[1..].find_or_end('<'))))
-  }
+// Unlike HTML's names, XML's may begin with an underscore or a letter of any alphabet.
+fn opens_tag(text: Str, opening: Str) -> Bool {
+  text.strip_prefix(opening)?.get(0) is some(first)
+    and (first.is_letter() or first == '_' or first >= 0x80)
 }
 
 // Returns the text that it has passed.
@@ -51,16 +74,17 @@ fn Reader.advance(edit self, size: Size) -> Text {
 }
 
 fn Reader.add_text(edit self, text: Str) {
-  if @open is some(at) { @nodes[at].text.add(text) }
+  if @parent is some(at) { @nodes[at].text.add(text) }
 }
 
+// Its names keep their case, since that tells prefixes apart.
 data WrittenTag { name: Text, attributes: List<(Text, Text)>, is_self_closing: Bool }
 
 // Returns none if the file ends inside the tag.
 fn Reader.read_tag(edit self, opening: Str) -> WrittenTag? {
   source = replace(edit @rest, "").trim_prefix(opening)
   var at = try source.find_in(name_ends), attributes = List<(Text, Text)>()
-  name = source[..at].lower_ascii()
+  name = source[..at]
   loop {
     start = source.skip(at, separators)
     if (try source.get(start)) == '>' {
@@ -70,33 +94,68 @@ fn Reader.read_tag(edit self, opening: Str) -> WrittenTag? {
 
     (found, end) = scan.attribute(source, start)
     value = html.unescape_attribute(source[found.value_start..found.value_end])
-    attributes.push((source[found.name_start..found.name_end].lower_ascii(), value))
+    attributes.push((source[found.name_start..found.name_end], value))
     at = end
   }
 }
 
 fn Reader.start(edit self, take written: WrittenTag) {
-  WrittenTag { name, attributes, is_self_closing } = take written
-  is_in_drawing = @open is some(at) and holds_drawing(@nodes[at].tag)
-  @nodes.push(Node { tag: Tag { name, attributes, is_in_drawing }, parent: @open })
-  if is_self_closing { return }
+  prefixes = @namespaces.bind(written.attributes)
+  written_name = written.name.lower_ascii()
+  if @open_svgs <= 0 and written_name == "svg" { @root_namespace = copy @namespaces.of("") }
 
-  @open = @nodes.size - 1
-  if name == "svg" { @open_svgs += 1 }
-  if not is_in_drawing and holds_only_text(name) {
-    size = if @open_svgs > 0 {
-      xml_content_size(@rest, name)
-    } else {
-      scan.raw_text_end(@rest, 0, name)
-    }
+  var tag = Tag {
+    name: @meaning_of(written.name),
+    attributes: take written.attributes,
+    is_in_drawing: @scopes.last() is some(scope) and scope.holds_drawing,
+  }
 
-    @add_text(@advance(size))
+  for edit attribute in tag.attributes { attribute.0 = attribute.0.lower_ascii() }
+  @nodes.push(Node { tag, parent: @parent })
+  if written.is_self_closing { return @namespaces.unbind(prefixes) }
+
+  @parent = @nodes.size - 1
+  if local_name(written_name) == "svg" { @open_svgs += 1 }
+  @scopes.push(Scope { written_name, prefixes, holds_drawing: holds_drawing(tag) })
+  @scope_counts.increment(written_name)
+  if not tag.is_in_drawing and holds_only_text(tag.name) { @read_only_text(written_name) }
+}
+
+// In a file that isn't well formed, an end tag may match an outer element or none. It always goes
+// up one parent, but it ends the scopes that it matches, or a <br> would keep HTML's in force.
+fn Reader.end(edit self, name: Str) {
+  if local_name(name) == "svg" { @open_svgs -= 1 }
+  if @parent is some(at) { @parent = @nodes[at].parent }
+
+  written_name = name.lower_ascii()
+  if (@scope_counts.get(written_name) else 0) == 0 { return }
+  while @scopes.pop() is some(scope) {
+    @namespaces.unbind(scope.prefixes)
+    @scope_counts.get_or_insert(scope.written_name, 0) -= 1
+    if scope.written_name == written_name { return }
   }
 }
 
-fn Reader.end(edit self, name: Str) {
-  if name == "svg" { @open_svgs -= 1 }
-  if @open is some(at) { @open = @nodes[at].parent }
+fn local_name(name: Str) -> Text { (name.cut(':').1 else name).lower_ascii() }
+
+// A web page needs no xmlns and ignores a wrong one, so a tag with no prefix is also SVG's if it
+// has no namespace, or the root's. HTML's <style> applies to an SVG too.
+fn Reader.meaning_of(self, written_name: Str) -> Text {
+  prefix = if written_name.cut(':') is (before, some(_)) { before } else { "" }
+  (namespace, name) = (@namespaces.of(prefix), local_name(written_name))
+  is_svg = namespace == svg_namespace
+    or (prefix == "" and (namespace == "" or namespace == @root_namespace))
+  if is_svg or (namespace == html_namespace and holds_only_text(name)) { name } else { "" }
+}
+
+fn Reader.read_only_text(edit self, name: Str) {
+  size = if @open_svgs > 0 {
+    xml_content_size(@rest, name)
+  } else {
+    scan.raw_text_end(@rest, 0, name)
+  }
+
+  @add_text(@advance(size))
 }
 
 fn holds_drawing(tag: Tag) -> Bool {
