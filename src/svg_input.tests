@@ -508,3 +508,10 @@ test "HTML that's left open ends with its <foreignObject>, and a stray end tag e
   inner = spelling.element("svg", "viewBox='0 0 4 8' preserveAspectRatio='none'", path)
   expect only_path(spelled_file(:plain, aside + inner)) fails Problem.transformed
 }
+
+test "a style sheet's rules aren't missed after a url() that has /* in it" {
+  sheet = "<style>.x\{background:url(a/*.png)} path\{RULE}</style>"
+  svg = "<svg>{sheet}<path d='{framed}'/></svg>"
+  expect has_hole(svg.replace("RULE", "fill-rule:evenodd"))
+  expect only_path(svg.replace("RULE", "transform:scale(1,.5)")) fails Problem.transformed
+}
