@@ -515,3 +515,46 @@ test "a style sheet's rules aren't missed after a url() that has /* in it" {
   expect has_hole(svg.replace("RULE", "fill-rule:evenodd"))
   expect only_path(svg.replace("RULE", "transform:scale(1,.5)")) fails Problem.transformed
 }
+
+// What would mean something in CSS, if it weren't in an address.
+table Mark      | text: Str {
+  letter        | "a"
+  comment_start | "/*"
+  comment_end   | "*/"
+  single_quote  | "'"
+  double_quote  | "\""
+  bracket       | "\\)"
+  backslash     | "\\\\"
+  url           | "url("
+  rules         | ";fill-rule:nonzero;scale:2;"
+}
+
+// A piece of CSS that gives the path no rule.
+type Filler = address(List<Mark>) | quoted_address | comment | string | other_function
+
+fn Filler.text(self) -> Text {
+  match self {
+    :address(marks) => "background:URL( a{marks.map(mark => mark.text).join("")} );"
+    :quoted_address => "background:url( \"a)/*.png\" );"
+    :comment => "/* url( ;fill-rule:nonzero;scale:2; */"
+    :string => "content:'url(/*';"
+    :other_function => "color:my-url(/* );fill-rule:nonzero;scale:2; */);"
+  }
+}
+
+test "an address neither hides a rule nor gives one" (before: List<Filler>, after: List<Filler>) {
+  (start, end) = (before.map(filler => filler.text()), after.map(filler => filler.text()))
+  css = "{start.join("")}RULE;{end.join("")}"
+  svg = each(
+    "<svg><style>path\{{css}}</style><path d='{framed}'/></svg>",
+    "<svg><path style='{css.replace("'", "&apos;")}' d='{framed}'/></svg>",
+  )
+  expect only_path(svg.replace("RULE", "fill-rule:evenodd")).fill_rule == :evenodd
+  expect only_path(svg.replace("RULE", "scale:1 2")) fails Problem.transformed
+}
+
+test "what one style sheet leaves open hides nothing in the next" {
+  first = "<style>.x\{background:{each("url(a", "/* a", "'a")}</style>"
+  second = "<style>path\{/**/fill-rule:evenodd}</style>"
+  expect has_hole("<svg>{first}{second}<path d='{framed}'/></svg>")
+}
