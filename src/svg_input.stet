@@ -1,10 +1,9 @@
 // Finds the outline in an artist's SVG file, and refuses a file that would be misread.
-import html/css_syntax
+import ./css { Declaration }
 import ./fill_rule { FillRule }
 import ./svg_tree { Tag }
 
 const letters = ascii_set_where(c => c.is_letter())
-const declaration_ends = ascii_set(";\{}")
 
 // A drawing program rounds the page's size, so a viewport may be this far out of proportion.
 const max_stretch = 0.01
@@ -24,7 +23,7 @@ pub Problem is Shown {
 // An element is hidden by its own tag, or by that of any element around it.
 data Element { tag: Tag, parent: Size?, is_hidden: Bool }
 
-data Document { elements: List<Element>, style_sheets: Text }
+data Document { elements: List<Element>, style_sheets: List<Declaration> }
 
 // The text is a path's data or a polygon's points.
 pub data FilledPath { text: Text, fill_rule: FillRule }
@@ -48,10 +47,10 @@ pub fn only_path(svg: Str) -> FilledPath {
 
 fn read_document(svg: Str) -> Document {
   nodes = svg_tree.read(svg) else fail Problem.cut_short
-  var elements = List<Element>(), style_sheets = ""
+  var elements = List<Element>(), style_sheets = List<Declaration>()
   for node in take nodes {
     svg_tree.Node { tag, parent, text } = take node
-    if tag.name == "style" { style_sheets.add(text) }
+    if tag.name == "style" { style_sheets.append(css.declarations(text)) }
     is_hidden = (parent is some(at) and elements[at].is_hidden) or hides(tag)
     elements.push(Element { tag, parent, is_hidden })
   }
@@ -91,7 +90,7 @@ fn holds_definitions(tag: Tag) -> Bool { tag.name is "defs" | "symbol" }
 
 fn Document.fill_rule_of(self, path: Element) -> FillRule {
   on_tags = @inheritance(path).flat_map(tag => values_on(tag, "fill-rule"))
-  values = on_tags + values_in(@style_sheets, "fill-rule")
+  values = on_tags + css.values_in(@style_sheets, "fill-rule")
   values.filter_map(value => FillRule.from_name(value)).first() else :nonzero
 }
 
@@ -130,8 +129,7 @@ fn Document.ancestry(self, element: Element) -> List<Tag> {
 
 fn changes_shape(tag: Tag) -> Bool {
   if tag.get("transform") is some(transform) and not is_plain_move(transform) { return true }
-  if tag.get("style") is some(style) and css_changes_shape(style) { return true }
-  stretches(tag)
+  css_changes_shape(style_of(tag)) or stretches(tag)
 }
 
 // Whether this is a viewport that's told to fill a box of other proportions than its own.
@@ -156,35 +154,22 @@ fn aspect_ratio(tag: Tag) -> F64? {
   across / down
 }
 
-fn css_changes_shape(css: Str) -> Bool {
-  declarations(css).any(((name, value)) => match name.trim_prefix("-webkit-") {
-    "transform" => not is_plain_move(value)
-    "scale" | "rotate" | "offset" | "offset-path" | "d" => value != "none"
+fn css_changes_shape(style: [Declaration]) -> Bool {
+  style.any(given => match given.name.trim_prefix("-webkit-") {
+    "transform" => not is_plain_move(given.value)
+    "scale" | "rotate" | "offset" | "offset-path" | "d" => given.value != "none"
     else => false
   })
 }
 
 // Returns the values that a tag gives a property, strongest first. Its style beats its attribute.
 fn values_on(tag: Tag, property: Str) -> List<Text> {
-  var values = values_in(tag.get("style") else "", property)
-  if tag.get(property) is some(value) { values.push(plain_css(value).trim()) }
+  var values = css.values_in(style_of(tag), property)
+  if tag.get(property) is some(value) { values.push(css.plain(value).trim()) }
   values
 }
 
-// Returns the values that some CSS gives a property, last first.
-fn values_in(css: Str, property: Str) -> List<Text> {
-  declarations(css).filter(((name, _)) => name == property).map(((_, value)) => value).reversed()
-}
-
-// Takes a style attribute or a whole style sheet, and returns each name and value in it.
-fn declarations(css: Str) -> List<(Text, Text)> {
-  plain_css(css).split_in(declaration_ends).filter_map(declaration => {
-    (name, some(rest)) = declaration.cut(':') else return none
-    (copy name.trim(), copy rest.cut('!').0.trim())
-  })
-}
-
-fn plain_css(css: Str) -> Text { css_syntax.strip_comments(css).lower_ascii() }
+fn style_of(tag: Tag) -> List<Declaration> { css.declarations(tag.get("style") else "") }
 
 // A plain move makes no difference, since the outline is fitted to the frame anyway.
 fn is_plain_move(transform: Str) -> Bool {
