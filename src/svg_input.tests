@@ -558,3 +558,8 @@ test "what one style sheet leaves open hides nothing in the next" {
   second = "<style>path\{/**/fill-rule:evenodd}</style>"
   expect has_hole("<svg>{first}{second}<path d='{framed}'/></svg>")
 }
+
+test "a CSS string may be continued over a line's end, however that's written" {
+  sheet = "<style>.x\{content:'a\\{each("\n", "\r\n", "\r")}/*'} path\{fill-rule:evenodd}</style>"
+  expect has_hole("<svg>{sheet}<path d='{framed}'/></svg>")
+}

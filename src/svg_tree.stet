@@ -24,7 +24,8 @@ pub data Node { tag: Tag, parent: Size?, text: Text = "" }
 
 // Returns the elements in the file's order, or none if it ends inside an <svg>.
 pub fn read(source: Str) -> List<Node>? {
-  var reader = Reader { rest: source }
+  text = scan.normalize_text(source)
+  var reader = Reader { rest: text }
   while not reader.rest.is_empty() { reader.read_next() }
   if reader.open_svgs > 0 { none } else { take reader.nodes }
 }
