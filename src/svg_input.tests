@@ -563,3 +563,29 @@ test "a CSS string may be continued over a line's end, however that's written" {
   sheet = "<style>.x\{content:'a\\{each("\n", "\r\n", "\r")}/*'} path\{fill-rule:evenodd}</style>"
   expect has_hole("<svg>{sheet}<path d='{framed}'/></svg>")
 }
+
+// A square view that fills whatever box it's given.
+const filling = "viewBox='0 0 10 10' preserveAspectRatio='none'"
+
+test "a stretched leaf is refused, however its size is given" {
+  path = "<path d='{triangle}'/>"
+  svg = match each(0..3) {
+    0 => {
+      size = each(
+        "width='200px' height='100'",
+        "width='5cm' height='25mm'",
+        "style='width:200px;height:100px'",
+      )
+      "<svg {size} {filling}>{path}</svg>"
+    }
+    1 => {
+      name = each("symbol", "svg")
+      named = "<{name} id='s' width='10' height='10' {filling}>{path}</{name}>"
+      "<svg><defs>{named}</defs><use href='#s' width='200' height='100'/></svg>"
+    }
+    else =>
+      "<svg width='200' height='100'><metadata><p>x</p></metadata><svg {filling}>{path}</svg></svg>"
+  }
+
+  expect only_path(svg) fails Problem.transformed
+}
