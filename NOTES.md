@@ -54,7 +54,13 @@
 - A definition that stands in a hidden element is refused, even if it has a visible `<use>`.
 - A path that's hidden is called that, even if it's also transformed or repeated.
 - A viewport with `preserveAspectRatio="none"` is refused if it stretches the path by more than 1%,
-  or if it's inside another and has no size of its own.
+  or if it's inside another and has no size of its own, even if its `<use>` has one. A percentage
+  isn't a size of its own.
+- A `<use>`'s width and height each replace those of the `<symbol>` or `<svg>` that it names. As in
+  Chromium, CSS only sizes an `<svg>` that's outermost or in a `<foreignObject>`. Its `style` beats a
+  sheet, whose last rule counts. If CSS makes a side `auto`, the attributes give the proportions.
+- A side that the file's root lacks is `100%`. In a web page or a `<foreignObject>`, a missing side
+  stretches nothing. `100%` each way is refused in a `<foreignObject>`.
 - An SVG that lacks its closing `</svg>` is refused. Otherwise it needn't be well-formed XML, and it
   may be part of a web page. Any tag that ends in `/>` is an empty element.
 - An outline that's too thin to hold a cell's center is refused, and so is one with numbers beyond

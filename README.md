@@ -38,6 +38,13 @@ That has two more limits. `visibility`, opacity and a `<use>` in an unused defin
 so such a path is read though it can't be seen. And a definition inside a hidden element is refused,
 though a browser shows it through a visible `<use>`, as with a sprite sheet.
 
+With `preserveAspectRatio="none"`, an SVG is refused if its size stretches the leaf. It's also refused
+if its width and height can't be compared, as with `10em` by `50%`, `50%` by `50%`, a `calc()`, or a
+width with no height. Two lengths can be compared if they have the same unit, other than `%`, or if
+both have fixed ones, such as `px`, `mm` or `in`. An outermost `<svg>` with no size, or `100%` each
+way, is read. A style sheet's size only counts under a simple selector, such as `svg`, `#leaf` or
+`svg.leaf`, outside any `@media`. Other CSS, such as `max-width`, can stretch a leaf unnoticed.
+
 ## Options
 | Option | Default | What it sets |
 |-|-|-|

@@ -7,8 +7,27 @@ const spaces = ascii_set(" \t\n\r\u{c}")
 // Both are in lower case.
 pub data Declaration { name: Text, value: Text }
 
-pub fn declarations(css: Str) -> List<Declaration> {
-  plain(css).split_in(declaration_ends).filter_map(declaration => {
+pub fn declarations(css: Str) -> List<Declaration> { split_declarations(plain(css)) }
+
+// Returns the declarations of each top-level rule that lists one of these selectors.
+pub fn declarations_for(sheet: Str, selectors: [Text]) -> List<Declaration> {
+  text = plain(sheet)
+  var rest: Str = text, found = List<Declaration>()
+  while css_syntax.cut_outside(rest, "\{") is (before, some(block)) {
+    (body, after) = css_syntax.cut_outside(block, "}")
+    listed = before.cut_last(';').1 else before
+    if listed.split(',').any(selector => selectors.has(selector.trim())) {
+      found.append(split_declarations(body))
+    }
+
+    rest = after else ""
+  }
+
+  found
+}
+
+fn split_declarations(plain_css: Str) -> List<Declaration> {
+  plain_css.split_in(declaration_ends).filter_map(declaration => {
     (name, some(rest)) = declaration.cut(':') else return none
     Declaration { name: name.trim(), value: rest.cut('!').0.trim() }
   })

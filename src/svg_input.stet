@@ -2,11 +2,7 @@
 import ./css { Declaration }
 import ./fill_rule { FillRule }
 import ./svg_tree { Tag }
-
-const letters = ascii_set_where(c => c.is_letter())
-
-// A drawing program rounds the page's size, so a viewport may be this far out of proportion.
-const max_stretch = 0.01
+import ./viewport
 
 pub table Problem | message: LogLine {
   cut_short       | "the SVG file is cut short"
@@ -23,7 +19,7 @@ pub Problem is Shown {
 // An element is hidden by its own tag, or by that of any element around it.
 data Element { tag: Tag, parent: Size?, is_hidden: Bool }
 
-data Document { elements: List<Element>, style_sheets: List<Declaration> }
+data Document { elements: List<Element>, style_sheets: List<Text> }
 
 // The text is a path's data or a polygon's points.
 pub data FilledPath { text: Text, fill_rule: FillRule }
@@ -34,10 +30,7 @@ pub fn only_path(svg: Str) -> FilledPath {
     else fail Problem.not_one_path
   if not document.shows(path) { fail Problem.hidden }
 
-  // Selectors aren't matched, so any rule of a style sheet is taken to apply to the path.
-  if document.tags_that_place(path).any(changes_shape) or css_changes_shape(document.style_sheets) {
-    fail Problem.transformed
-  }
+  if document.reshapes(path) { fail Problem.transformed }
 
   FilledPath {
     text: path.tag.get("d") else path.tag.get("points") else "",
@@ -47,10 +40,10 @@ pub fn only_path(svg: Str) -> FilledPath {
 
 fn read_document(svg: Str) -> Document {
   nodes = svg_tree.read(svg) else fail Problem.cut_short
-  var elements = List<Element>(), style_sheets = List<Declaration>()
+  var elements = List<Element>(), style_sheets = List<Text>()
   for node in take nodes {
     svg_tree.Node { tag, parent, text } = take node
-    if tag.name == "style" { style_sheets.append(css.declarations(text)) }
+    if tag.name == "style" { style_sheets.push(text) }
     is_hidden = (parent is some(at) and elements[at].is_hidden) or hides(tag)
     elements.push(Element { tag, parent, is_hidden })
   }
@@ -72,6 +65,20 @@ fn Document.shows(self, path: Element) -> Bool {
   @clones_of(definition).any(clone => not clone.is_hidden)
 }
 
+fn Document.reshapes(self, path: Element) -> Bool {
+  tags = @tags_that_place(path)
+  clone = @clones_of(tags).first()?.tag
+  tags.any(changes_shape) or css_changes_shape(@sheet_rules()) or tags.any(tag => {
+    is_cloned = clone is some(use) and used_id(use) == tag.get("id")
+    viewport.stretches(tag, if is_cloned { clone } else { none }, @style_sheets)
+  })
+}
+
+// Selectors aren't matched, so any rule of a style sheet is taken to apply to the path.
+fn Document.sheet_rules(self) -> List<Declaration> {
+  @style_sheets.flat_map(sheet => css.declarations(sheet))
+}
+
 // Returns the tags that decide how the path is shown, and fails if it's shown more than once. A
 // definition isn't shown where it stands, so it may have one <use>.
 fn Document.tags_that_place(self, path: Element) -> List<Tag> {
@@ -90,7 +97,7 @@ fn holds_definitions(tag: Tag) -> Bool { tag.name is "defs" | "symbol" }
 
 fn Document.fill_rule_of(self, path: Element) -> FillRule {
   on_tags = @inheritance(path).flat_map(tag => values_on(tag, "fill-rule"))
-  values = on_tags + css.values_in(@style_sheets, "fill-rule")
+  values = on_tags + css.values_in(@sheet_rules(), "fill-rule")
   values.filter_map(value => FillRule.from_name(value)).first() else :nonzero
 }
 
@@ -129,29 +136,7 @@ fn Document.ancestry(self, element: Element) -> List<Tag> {
 
 fn changes_shape(tag: Tag) -> Bool {
   if tag.get("transform") is some(transform) and not is_plain_move(transform) { return true }
-  css_changes_shape(style_of(tag)) or stretches(tag)
-}
-
-// Whether this is a viewport that's told to fill a box of other proportions than its own.
-fn stretches(tag: Tag) -> Bool {
-  fit = tag.get("preserveaspectratio") else return false
-  view_box = tag.get("viewbox") else return false
-  if not fit.contains("none") { return false }
-  [_, _, width, height] =
-    view_box.replace(",", " ").words().filter_map(word => word.to_float()) else return false
-
-  // With no size of its own, an inner viewport fills the one around it.
-  ratio = aspect_ratio(tag) else return tag.is_in_drawing
-  (ratio * height / width - 1.0).abs() > max_stretch
-}
-
-// Returns none unless the width and the height are lengths in the same unit.
-fn aspect_ratio(tag: Tag) -> F64? {
-  (width, height) = (try tag.get("width"), try tag.get("height"))
-  unit = width.trim_prefix(width.trim_chars(letters))
-  across = try width.strip_suffix(unit)?.to_float()
-  down = try height.strip_suffix(unit)?.to_float()
-  across / down
+  css_changes_shape(style_of(tag))
 }
 
 fn css_changes_shape(style: [Declaration]) -> Bool {

@@ -10,9 +10,12 @@ const html_namespace = "http://www.w3.org/1999/xhtml"
 const separators = ascii_set(" \t\n\r\u{c}/")
 const name_ends = ascii_set(" \t\n\r\u{c}/>")
 
+// What lays an element out. The root has the window, and SVG's own elements are in a drawing. HTML
+// lays out the rest, either in a web page or inside an SVG.
+pub type Place = window | drawing | web_page | foreign_object
+
 // Names are in lower case. A tag's own has no prefix, and is empty if it means nothing to an SVG.
-// A tag is in a drawing if SVG lays it out, and not HTML or the window.
-pub data Tag { name: Text, attributes: List<(Text, Text)>, is_in_drawing: Bool }
+pub data Tag { name: Text, attributes: List<(Text, Text)>, place: Place }
 
 pub fn Tag.get(self, name: Str) -> Str? {
   at = try @attributes.find_where(((other, _)) => other == name)
@@ -31,7 +34,7 @@ pub fn read(source: Str) -> List<Node>? {
 }
 
 // What an open element sets for its contents.
-data Scope { written_name: Text, prefixes: List<Text>, holds_drawing: Bool }
+data Scope { written_name: Text, prefixes: List<Text>, place: Place }
 
 type Reader {
   rest: Str,
@@ -108,7 +111,7 @@ fn Reader.start(edit self, take written: WrittenTag) {
   var tag = Tag {
     name: @meaning_of(written.name),
     attributes: take written.attributes,
-    is_in_drawing: @scopes.last() is some(scope) and scope.holds_drawing,
+    place: @scopes.last()?.place else :window,
   }
 
   for edit attribute in tag.attributes { attribute.0 = attribute.0.lower_ascii() }
@@ -117,9 +120,9 @@ fn Reader.start(edit self, take written: WrittenTag) {
 
   @parent = @nodes.size - 1
   if local_name(written_name) == "svg" { @open_svgs += 1 }
-  @scopes.push(Scope { written_name, prefixes, holds_drawing: holds_drawing(tag) })
+  @scopes.push(Scope { written_name, prefixes, place: place_inside(tag) })
   @scope_counts.increment(written_name)
-  if not tag.is_in_drawing and holds_only_text(tag.name) { @read_only_text(written_name) }
+  if tag.place is not :drawing and holds_only_text(tag.name) { @read_only_text(written_name) }
 }
 
 // In a file that isn't well formed, an end tag may match an outer element or none. It always goes
@@ -159,8 +162,13 @@ fn Reader.read_only_text(edit self, name: Str) {
   @add_text(@advance(size))
 }
 
-fn holds_drawing(tag: Tag) -> Bool {
-  tag.name == "svg" or (tag.is_in_drawing and tag.name is not "foreignobject" | "desc" | "title")
+fn place_inside(tag: Tag) -> Place {
+  if tag.name == "svg" { return :drawing }
+  match tag.place {
+    :window | :web_page => :web_page
+    :drawing if tag.name is not "foreignobject" | "desc" | "title" => :drawing
+    :drawing | :foreign_object => :foreign_object
+  }
 }
 
 // In HTML, what looks like a tag inside one of these isn't one.
