@@ -609,7 +609,11 @@ fn Length.text(self) -> Text { "{F64(@inches) * @unit.per_inch}{@unit.suffix}" }
 // Gives a viewport one side or both in a stronger place than its own attributes.
 fn resized(own: Str, sides: [(Text, Text)]) -> Text {
   attributes = sides.map(((name, value)) => "{name}='{value}'").join(" ")
-  style = sides.map(((name, value)) => "{name}: {value}").join(";")
+  style = sides
+    .map(((name, value)) => {
+      "{name}: {value}{if value.to_float() is none { "" } else { "px" }}"
+    })
+    .join(";")
   path = "<path d='{triangle}'/>"
   match each(0..3) {
     0 => "<svg {own} style='{style}'><style>svg\{{sides[0].0}:1px}</style>{path}</svg>"
@@ -676,6 +680,7 @@ test "a viewport that stretches nothing is still read" {
     ("<svg>{viewport}</svg>", "width='9' height='9' style='width:200px'"),
     ("<svg><foreignObject>{viewport}</foreignObject></svg>", each("", "width='50'")),
     ("<div>{viewport}</div>", "width='50'"),
+    (viewport.replace(path, "<style>svg\{width:200}</style>{path}"), "width='9' height='9'"),
   )
   expect only_path(svg.replace("SIZE", size)).text == triangle
 }
@@ -698,6 +703,7 @@ test "a size that doesn't count doesn't excuse a stretch" {
     ("<svg>{viewport}</svg>", "{wide} style='width:9px;height:9px'"),
     ("<svg><defs><g id='g'>{viewport}</g></defs><use href='#g' width='9' height='9'/></svg>", wide),
     ("<svg><foreignObject {wide}>{viewport}</foreignObject></svg>", "width='100%' height='100%'"),
+    ("<svg><foreignObject {wide}>{viewport}</foreignObject></svg>", "width='auto' height='1'"),
   )
   expect only_path(svg.replace("SIZE", size)) fails Problem.transformed
 }

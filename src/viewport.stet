@@ -34,7 +34,9 @@ type Proportions = ratio(F64) | fits_view | unknown
 fn box_of(tag: Tag, clone: Tag?, style_sheets: [Text]) -> Proportions {
   if tag.place is :drawing { return inner_box(tag, clone) }
 
-  style = style_sheets.flat_map(sheet => css.declarations_for(sheet, selectors_of(tag)))
+  // A length needs a unit in a sheet, though not in an SVG's style attribute.
+  rules = style_sheets.flat_map(sheet => css.declarations_for(sheet, selectors_of(tag)))
+  style = rules.filter(given => given.value.to_float() is none)
     + css.declarations(tag.get("style") else "")
   (styled_width, styled_height) = (styled_side(style, "width"), styled_side(style, "height"))
 
@@ -46,7 +48,8 @@ fn box_of(tag: Tag, clone: Tag?, style_sheets: [Text]) -> Proportions {
   }
 
   // A missing side fills the window. In HTML, it follows the other side.
-  (width, height) = (styled_width else side(tag, "width"), styled_height else side(tag, "height"))
+  width = styled_width else outer_side(tag, "width")
+  height = styled_height else outer_side(tag, "height")
   if tag.place is not :window and (width is none or height is none) { return :fits_view }
   sides = (width else "100%", height else "100%")
   if sides == ("100%", "100%") and tag.place is not :foreign_object { return :fits_view }
@@ -64,6 +67,11 @@ fn inner_box(tag: Tag, clone: Tag?) -> Proportions {
 fn side(tag: Tag, name: Str) -> Text? {
   length = (try tag.get(name)).trim().lower_ascii()
   if length is "" | "auto" { none } else { length }
+}
+
+// As an attribute, unlike in CSS, `auto` fills the room that there is.
+fn outer_side(tag: Tag, name: Str) -> Text? {
+  if tag.get(name) is none { none } else { side(tag, name) else "100%" }
 }
 
 // A percentage only gives a share of some other size.

@@ -74,3 +74,14 @@ awk 'BEGIN {
   print "</g></svg>"
 }' > hidden.svg
 timeout 20 "$PROGRAM" hidden.svg 2>&1 | grep -q 'is hidden'
+
+# A path is found under many prefixes, stray end tags and addresses.
+awk 'BEGIN {
+  print "<s:svg xmlns:s=\"http://www.w3.org/2000/svg\" width=\"5cm\" height=\"50mm\""
+  print "viewBox=\"0 0 1 1\" preserveAspectRatio=\"none\"><s:style>"
+  for (i = 0; i < 120000; i++) print ".c" i "{background:url(a/*.png)}"
+  print "</s:style>"
+  for (i = 0; i < 120000; i++) print "<s:g xmlns:p" i "=\"urn:notes\"><p" i ":path/><br></p>"
+  print "<s:path d=\"M0 0H1V1H0\"/></s:svg>"
+}' > prefixed.svg
+timeout 20 "$PROGRAM" prefixed.svg -n 1 --fix 0,0,0,0.5 -o out.svg 2>&1 | grep -q 'score 6400'
