@@ -640,3 +640,76 @@ test "two plates in one web page each keep their own leaf" with scenarios {
     expect linked_shapes(first + second) == linked_shapes(first) + linked_shapes(second)
   })
 }
+
+test "an SVG is read as it's shown, or else refused" with scenarios {
+  xmlns = "xmlns='http://www.w3.org/2000/svg'"
+  (sketch, x, exit_code, message) = each(
+    (
+      "<svg {xmlns} width='200px' height='100'"
+        + " viewBox='0 0 10 10' preserveAspectRatio='none'><path d='M5 10L0 5 5 0 10 5Z'/>"
+        + "</svg>",
+      0,
+      2,
+      "transform",
+    ),
+    (
+      "<svg {xmlns} width='200' height='200'><symbol id='s' width='10' height='10'"
+        + " viewBox='0 0 10 10' preserveAspectRatio='none'><path d='M5 10L0 5 5 0 10 5Z'/>"
+        + "</symbol><use href='#s' width='200' height='100'/></svg>",
+      0,
+      2,
+      "transform",
+    ),
+    (
+      "<svg {xmlns} width='200' height='100'><metadata><p>x</p></metadata><svg"
+        + " viewBox='0 0 10 10' preserveAspectRatio='none'><path d='M5 10L0 5 5 0 10 5Z'/>"
+        + "</svg></svg>",
+      0,
+      2,
+      "transform",
+    ),
+    (
+      "<!DOCTYPE svg [<!ENTITY ns_svg \"http://www.w3.org/2000/svg\">]>"
+        + "<svg xmlns='&ns_svg;' width='5cm' height='50mm'"
+        + " viewBox='0 0 10 10' preserveAspectRatio='none'><path d='M0 0H4V10H0Z'/></svg>",
+      30,
+      0,
+      "score 2560:",
+    ),
+    (
+      "<ns0:svg xmlns:ns0='http://www.w3.org/2000/svg' xmlns:ns1='urn:notes'>"
+        + "<ns0:style>.a\{fill-rule:evenodd}</ns0:style><ns1:path d='M0 0H3V3H0Z'/>"
+        + "<ns0:path class='a' d='M0 0H10V10H0Z M3 3H7V7H3Z'/></ns0:svg>",
+      0,
+      0,
+      "score 3456:",
+    ),
+    (
+      "<svg {xmlns} xmlns:svg='http://www.w3.org/2000/svg'><path d='M5 10L0 5 5 0 10 5Z'/>"
+        + "<svg:path d='M0 0H3V3H0Z'/></svg>",
+      0,
+      2,
+      "combine",
+    ),
+    (
+      "<svg {xmlns}><style>.x\{background:url(a/*.png)} path\{fill-rule:evenodd}</style>"
+        + "<path d='M0 0H10V10H0Z M3 3H7V7H3Z'/></svg>",
+      0,
+      0,
+      "score 3456:",
+    ),
+    (
+      "<svg {xmlns}><path d='M0 0H4V10H0Z'/><foreignObject>"
+        + "<textarea xmlns='http://www.w3.org/1999/xhtml'/></foreignObject></svg>",
+      30,
+      0,
+      "score 2560:",
+    ),
+  )
+  with_tool(() => {
+    write_file("leaf.svg", sketch)
+    run = run_command("leaf.svg -n 1 --fix {x},0,0,0.5 -o out.svg")
+    expect run.exit_code == exit_code and run.stdout == "" and run.stderr.contains(message)
+    expect (read_file("out.svg") is none) == (exit_code == 2)
+  })
+}
