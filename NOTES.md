@@ -1,9 +1,9 @@
 # Notes
 
 ## Open questions about the spec
-- An outermost `<svg>` with no prefix and a wrong `xmlns` is read, as it always was. With a prefix for
-  that same wrong namespace, it has no path. So for a file that isn't in SVG's namespace at all, the
-  prefix does matter, in spite of rule 19. Should both be refused?
+- An outermost `<svg>` with no prefix and a wrong `xmlns` is read, as it always was. With a prefix
+  for that same wrong namespace, it has no path. So for a file that isn't in SVG's namespace at all,
+  the prefix does matter, in spite of rule 19. Should both be refused?
 
 ## Rules that must always hold
 1. Every placement makes the shape smaller, so the ornament always stops growing.
@@ -28,7 +28,8 @@
 16. Asking for a plate never changes the picture or the fit.
 17. A plate is only saved once the picture is written, whole or not at all, and never over the picture.
 18. A plate looks the same, whatever other plates share its page.
-19. Changing only the prefixes of an SVG's tags never changes my picture, or whether the file is refused.
+19. Changing only the prefixes of an SVG's tags never changes my picture, or whether the file is
+    refused.
 
 ## Other rules that a user would notice
 - The outline is centered in a frame that's 100 wide, and its longer side fills it. y runs down.
@@ -46,8 +47,9 @@
   `rotate`, `offset`, `offset-path` and `d`. Each rule of a `<style>` is taken to apply to the path,
   whatever its selector. Style sheets in other files aren't read. Nor are a doctype's entities,
   unless one is the whole of an `xmlns` value.
-- A tag of another namespace means nothing, with a prefix or without, though XHTML's `<style>` counts.
-  Nor does one whose prefix isn't declared. A tag with no prefix and no namespace is SVG's.
+- A tag of another namespace means nothing, with a prefix or without, though XHTML's `<style>`
+  counts. Nor does one whose prefix isn't declared. A tag with no prefix and no namespace is SVG's.
+- Each style sheet is read by itself. Nothing in an unquoted `url()` is a rule or a comment.
 - A path that a `<use>` repeats is refused. One in `<defs>` or a `<symbol>` needs just one `<use>`.
   A `<use>` names it by `href`, with any prefix or none, and `%` escapes aren't decoded there.
 - `visibility` and opacity hide nothing, and a `<use>` counts even if it's in an unused definition.

@@ -175,6 +175,7 @@ The proofs start from the options as they were read and stop at the list of shap
 the geometry and the count of cells as given. So these are only tested:
 - Reading options, outlines, fill rules and placements, and that the search gets your `--rounds`,
   `--seed` and `--mirror`.
+- That an SVG's prefixes make no difference, and that a stretched viewport is refused.
 - Which fixed copies pair with which, the order of added twins, and when there's no room for them.
 - That giving a report's placements back to `--fix` gives the same picture.
 - The geometry of moving, flipping, turning and scaling, such as that a shape is drawn at its
