@@ -49,7 +49,8 @@
   unless one is the whole of an `xmlns` value.
 - A tag of another namespace means nothing, with a prefix or without, though XHTML's `<style>`
   counts. Nor does one whose prefix isn't declared. A tag with no prefix and no namespace is SVG's.
-- Each style sheet is read by itself. Nothing in an unquoted `url()` is a rule or a comment.
+- Each style sheet is read by itself. A `url()` has no comments in it. What looks like a rule in a
+  string or a `url()` counts as one, unless that `url()` is unquoted and has `/*` in it.
 - A path that a `<use>` repeats is refused. One in `<defs>` or a `<symbol>` needs just one `<use>`.
   A `<use>` names it by `href`, with any prefix or none, and `%` escapes aren't decoded there.
 - `visibility` and opacity hide nothing, and a `<use>` counts even if it's in an unused definition.

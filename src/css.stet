@@ -38,8 +38,8 @@ pub fn values_in(style: [Declaration], property: Str) -> List<Text> {
   style.filter(given => given.name == property).map(given => given.value).reversed()
 }
 
-// Returns CSS in lower case, without its comments or its unquoted addresses. The library's
-// strip_comments won't do, since it takes the /* in url(a/*.png) for a comment.
+// Returns CSS in lower case, without its comments, or any address that seems to begin one. The
+// library's strip_comments won't do, since it takes the /* in url(a/*.png) for a comment.
 pub fn plain(css: Str) -> Text {
   lowered = css.lower_ascii()
   var rest = lowered.bytes, kept = List<u8>()
@@ -48,7 +48,9 @@ pub fn plain(css: Str) -> Text {
       rest = comment.cut_bytes("*/").1 else []
     } else if rest.strip_prefix("url(") is some(address) and not is_quoted(address) {
       kept.extend("url(")
-      rest = address[unquoted_size(address)..]
+      size = unquoted_size(address)
+      if not address[..size].contains("/*") { kept.extend(address[..size]) }
+      rest = address[size..]
     } else {
       // A name is taken whole, so that my-url( isn't an address.
       size = max(css_syntax.name_size(rest), css_syntax.skip_token(rest, 0))

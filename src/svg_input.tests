@@ -526,7 +526,7 @@ table Mark      | text: Str {
   bracket       | "\\)"
   backslash     | "\\\\"
   url           | "url("
-  rules         | ";fill-rule:nonzero;scale:2;"
+  rules         | "/*;fill-rule:nonzero;scale:2;"
 }
 
 // A piece of CSS that gives the path no rule.
@@ -542,7 +542,10 @@ fn Filler.text(self) -> Text {
   }
 }
 
-test "an address neither hides a rule nor gives one" (before: List<Filler>, after: List<Filler>) {
+test "an address hides no rule, and what seems a comment in it gives none" (
+  before: List<Filler>,
+  after: List<Filler>,
+) {
   (start, end) = (before.map(filler => filler.text()), after.map(filler => filler.text()))
   css = "{start.join("")}RULE;{end.join("")}"
   svg = each(
@@ -551,6 +554,10 @@ test "an address neither hides a rule nor gives one" (before: List<Filler>, afte
   )
   expect only_path(svg.replace("RULE", "fill-rule:evenodd")).fill_rule == :evenodd
   expect only_path(svg.replace("RULE", "scale:1 2")) fails Problem.transformed
+}
+
+test "a rule still counts after a url() that isn't closed" {
+  expect has_hole("<svg><path style='fill:url(#a;fill-rule:evenodd' d='{framed}'/></svg>")
 }
 
 test "what one style sheet leaves open hides nothing in the next" {
