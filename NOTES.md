@@ -1,10 +1,5 @@
 # Notes
 
-## Open questions about the spec
-- An outermost `<svg>` with no prefix and a wrong `xmlns` is read, as it always was. With a prefix
-  for that same wrong namespace, it has no path. So for a file that isn't in SVG's namespace at all,
-  the prefix does matter, in spite of rule 19. Should both be refused?
-
 ## Rules that must always hold
 1. Every placement makes the shape smaller, so the ornament always stops growing.
 2. A placement that I fixed stays exactly as I gave it, in its numbers and its mirroring.
@@ -28,8 +23,8 @@
 16. Asking for a plate never changes the picture or the fit.
 17. A plate is only saved once the picture is written, whole or not at all, and never over the picture.
 18. A plate looks the same, whatever other plates share its page.
-19. Changing only the prefixes of an SVG's tags never changes my picture, or whether the file is
-    refused.
+19. Changing only the prefixes of tags in SVG's namespace never changes my picture, or whether the
+    file is refused.
 
 ## Other rules that a user would notice
 - The outline is centered in a frame that's 100 wide, and its longer side fills it. y runs down.
@@ -49,6 +44,8 @@
   unless one is the whole of an `xmlns` value.
 - A tag of another namespace means nothing, with a prefix or without, though XHTML's `<style>`
   counts. Nor does one whose prefix isn't declared. A tag with no prefix and no namespace is SVG's.
+- An outermost `<svg>` with no prefix is read even if its `xmlns` is wrong, and so are the tags with
+  no prefix that share that namespace. With a prefix for the same wrong namespace, it's refused.
 - Each style sheet is read by itself. A `url()` has no comments in it. What looks like a rule in a
   string or a `url()` counts as one, unless that `url()` is unquoted and has `/*` in it.
 - A path that a `<use>` repeats is refused. One in `<defs>` or a `<symbol>` needs just one `<use>`.
