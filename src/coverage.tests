@@ -1,15 +1,10 @@
 import random
 import ./coverage_model
-
-const square = "M0 0 H1 V1 H0"
-
-fn grid_of(path: Str) -> Grid { Grid.of(outline.parse(path)) else panic("it has an area") }
+import ./samples { grid_of, placements_of, square }
 
 fn count_on(path: Str, placements: Str) -> Coverage {
   grid = grid_of(path)
-  count(
-    placements.words().map(word => grid.footprint(Placement.read(word) else panic("it's valid")))
-  )
+  count(placements_of(placements).map(placed => grid.footprint(placed)))
 }
 
 expect grid_of(square).area() == 25_600

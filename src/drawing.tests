@@ -1,11 +1,9 @@
-import ./coverage { Grid }
-import ./outline
-import ./placement { Placement }
+import ./samples { grid_of, placements_of, square }
 import ./symmetry
 
 fn draw_two_halves(max_shapes: Int) -> Drawing {
-  grid = Grid.of(outline.parse("M0 0 H1 V1 H0")) else panic("it has an area")
-  draw(Collage(grid, ["0,0,0,0.5", "50,50,0,0.5"].filter_map(Placement.read), []), max_shapes)
+  grid = grid_of(square)
+  draw(Collage(grid, placements_of("0,0,0,0.5 50,50,0,0.5"), []), max_shapes)
 }
 
 fn scales(stamps: [Stamp]) -> List<F64> { stamps.map(stamp => stamp.transform.axis.length()) }
@@ -30,8 +28,8 @@ test "with no room to divide, the ornament is the plain outline" {
 }
 
 test "twins have one color, and no other copy has it" {
-  grid = Grid.of(outline.parse("M0 0 H1 V1 H0")) else panic("it has an area")
-  given = ["0,0,0,0.5", "25,50,0,0.5", "0,50,0,0.3"].filter_map(Placement.read)
+  grid = grid_of(square)
+  given = placements_of("0,0,0,0.5 25,50,0,0.5 0,50,0,0.3")
   pairing = symmetry.pair_off(given, grid.outline.foot())
   copies = draw(Collage(grid, pairing.placements, [], pairing.twins), 20).copies
   expect copies[0].color == copies[3].color and copies[2].color == copies[4].color

@@ -7,9 +7,8 @@ import server/scenarios {
 import ./coverage_model
 import ./ornament_model { Route }
 import ./placement { Point }
+import ./samples { framed, grid_of, placement_of, square }
 import ./svg_reader { Label, Matrix, check_plate, is_near, linked_shapes, read_page }
-
-const square = "M0 0 H1 V1 H0"
 
 // This has a hole and an island, has no symmetry, and has its foot far from 0,0. It fills the frame
 // as it is, so the picture should have these very numbers.
@@ -58,6 +57,12 @@ fn with_tool(scene: fn()) {
   )
 }
 
+// Reads each line such as "copy 1: 0,0,0,0.5 (fixed)".
+fn placements_in(report: Str) -> List<Placement> {
+  lines = report.lines().filter(line => line.starts_with("copy "))
+  lines.map(line => placement_of(line.words().get(2) else panic("a copy has a placement")))
+}
+
 const gasket = "square -n 3 --fix 0,0,0,0.5 --fix 0,50,0,0.5 --fix 100,50,90,0.5 --shapes 20"
 
 const gasket_report = """
@@ -101,13 +106,13 @@ test "the file never has more shapes than were asked for" with scenarios {
 test "fixing the reported placements gives the same picture with any seed" with scenarios {
   with_tool(() => {
     first = run_command("square -n 3 --rounds 3 --shapes 50")
-    fixes = first.stderr.lines()[..3].map(line => "--fix={line.cut_last(' ').1 else ""}").join(" ")
+    fixes = placements_in(first.stderr).map(placed => "--fix={placed}").join(" ")
     expect run_command("square -n 3 --seed 9 --shapes 50 {fixes}").stdout == first.stdout
   })
 }
 
 test "the search gets each of its options" with scenarios {
-  grid = Grid.of(outline.parse(holed_leaf)) else panic("it has an area")
+  grid = grid_of(holed_leaf)
   found = fit.best_collage(grid, fit.Request {
     copies: 3,
     fixed: [],
@@ -118,7 +123,7 @@ test "the search gets each of its options" with scenarios {
 
   with_tool(() => {
     stderr = run_command("leaf -n 3 --max-scale 0.55 --rounds 4 --seed 7 --shapes 5").stderr
-    expect stderr.words().filter_map(Placement.read) == found.placements
+    expect placements_in(stderr) == found.placements
   })
 }
 
@@ -171,7 +176,7 @@ fn pair_off(
 fn run_and_check_picture(options: Str, max_shapes: Int) -> (List<Placement>, Text) {
   run = run_command("leaf {options} --rounds 3 --shapes {max_shapes}")
   expect run.exit_code == 0
-  placements = run.stderr.words().filter_map(Placement.read)
+  placements = placements_in(run.stderr)
   page = read_page(run.stdout)
   expect page.rings == holed_leaf_rings and page.fill_rules.keys() == ["nonzero"]
   expect page.collage.size == 1 + placements.size and page.dots.size == placements.size
@@ -207,8 +212,7 @@ type Fixes = List<(i8, i8, i16, Tenths, Bool)> where 1 <= it.size <= 4
 test "any fixed placements grow into the model's ornament" (fixes: Fixes, spare: u8)
     with scenarios {
   fixed = fixes.map(((x, y, turn, tenths, is_mirrored)) => {
-    Placement.read("{x},{y},{turn},0.{tenths}{if is_mirrored { ",m" } else { "" }}")
-      else panic("it's valid")
+    placement_of("{x},{y},{turn},0.{tenths}{if is_mirrored { ",m" } else { "" }}")
   })
 
   options = "-n {fixed.size} " + fixed.map(placed => "--fix={placed}").join(" ")
@@ -279,8 +283,6 @@ test "whatever fails, the picture is saved whole or not at all" with scenarios {
   with_tool(() => check_all_or_nothing("{gasket} -o out.svg"))
 }
 
-const framed = "M0 0H10V10H0Z M3 3H7V7H3Z"
-
 test "an even-odd hole counts as outside" with scenarios {
   (sketch, options, score) = each(
     (
@@ -334,7 +336,7 @@ test "the cells that are scored are those that the picture fills, by either rule
     expect page.fill_rules.keys() == [rule]
     expect page.washes.size > 0 and page.leaves.size > 0
 
-    placements = run.stderr.words().filter_map(Placement.read)
+    placements = placements_in(run.stderr)
     counted = coverage_model.count(page.rings, rule, placements, margin: 120)
     whole = coverage_model.area(page.rings, rule)
     expect run.stderr.contains(
@@ -474,7 +476,7 @@ test "a symmetric report gives the same picture again, and so does --mirror" (
     first = run_command("{command}{fixes}")
     expect first.exit_code == 0 and run_command("{command}{fixes} --mirror") == first
 
-    reported = first.stderr.words().filter_map(Placement.read).map(placed => " --fix={placed}")
+    reported = placements_in(first.stderr).map(placed => " --fix={placed}")
     again = run_command("{command}{reported.join("")}")
     expect again.stdout == first.stdout
     expect again.stderr.replace(" (fixed)", "") == first.stderr.replace(" (fixed)", "")

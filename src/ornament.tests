@@ -1,4 +1,5 @@
 import vectors { vec2 }
+import ./samples { placements_of }
 
 const corner = vec2(0.0, 0.0)
 
@@ -7,7 +8,7 @@ fn with_scales(scales: [Scale]) -> List<Placement> {
 }
 
 test "a copy of a copy lies inside it, and turns with it" {
-  placements = ["0,0,0,0.5", "100,0,90,0.5"].filter_map(Placement.read)
+  placements = placements_of("0,0,0,0.5 100,0,90,0.5")
   origins = grow(placements, corner, 7).map(shape => shape.transform.origin)
   expect origins[3..].map(origin => (origin.x, origin.y)).sorted_by(origin => origin)
     == [(0.0, 0.0), (50.0, 0.0), (100.0, 0.0), (100.0, 50.0)]
@@ -19,7 +20,7 @@ test "the largest shape is divided first" {
 }
 
 test "a shape is drawn at the size that's recorded for it" {
-  placements = ["3,4,17,0.81", "60,20,-115,0.37"].filter_map(Placement.read)
+  placements = placements_of("3,4,17,0.81 60,20,-115,0.37")
   for shape in grow(placements, vec2(50.0, 100.0), 300) {
     expect (shape.transform.axis.length() - F64(shape.extent) / F64(whole)).abs() < 1e-9
   }

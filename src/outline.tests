@@ -1,6 +1,5 @@
 import scan
-
-const triangle = "M0 8 L2 0 L4 8"
+import ./samples { triangle }
 
 test "the outline is centered in the frame, and its longer side fills it" {
   outline = parse(each(triangle, "-1000,80 -980,0 -960,80", "\u{feff}0,8 2,0 4,8"))

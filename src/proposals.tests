@@ -1,9 +1,9 @@
-import ./outline
+import ./samples { grid_of, lopsided_triangle }
 
 test "every kind of guess keeps to the floor on its scale, unless the limit is lower" (seed: Int) {
   (copies, max_scale, floor) =
     each((1, 0.7, 0.333), (9, 0.7, 0.111), (100, 0.999, 0.033), (4, 0.1, 0.1))
-  grid = Grid.of(outline.parse("0,97 41,0 89,83")) else panic("it has an area")
+  grid = grid_of(lopsided_triangle)
   proposer = Proposer(grid, copies, to_places(max_scale, 3))
   var rng = random.new(seed)
   var guesses = proposer.frond(copies, edit rng)
@@ -15,7 +15,7 @@ test "every kind of guess keeps to the floor on its scale, unless the limit is l
 }
 
 test "a copy that's flipped over keeps its foot and its centroid" {
-  grid = Grid.of(outline.parse("0,97 41,0 89,83")) else panic("it has an area")
+  grid = grid_of(lopsided_triangle)
   proposer = Proposer(grid, 4, 0.7)
   placed = Placement { x: 30, y: 70, turn: -25, scale: 0.5, is_mirrored: each(false, true) }
   flipped = proposer.flipped(placed)

@@ -1,15 +1,14 @@
 import ./fill_rule
-import ./placement { Placement }
+import ./samples { placement_of }
 import ./svg_reader { Label, Page, check_plate, is_near, linked_shapes, read_page }
 
 expect hex(colors.rgb(0, 15, 255)) == "#000fff"
 expect [100.0, 0.25, -0.0001].map(value => number(value, 3)) == ["100", "0.25", "0"]
 
-fn triangle() -> Outline { outline.parse("0,8 2,0 4,8") }
+fn triangle() -> Outline { outline.parse(samples.triangle) }
 
 fn stamp(text: Str) -> Stamp {
-  placed = Placement.read(text) else panic("it's valid")
-  Stamp { transform: placed.transform(triangle().foot()), color: ink }
+  Stamp { transform: placement_of(text).transform(triangle().foot()), color: ink }
 }
 
 expect path_text(triangle()) == "M25,100 50,0 75,100Z"

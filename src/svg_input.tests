@@ -1,7 +1,4 @@
-import ./coverage { Grid }
-import ./outline
-
-const triangle = "M0 8 L2 0 L4 8"
+import ./samples { framed, grid_of, triangle }
 
 test "a path that a style sheet stretches is refused" {
   expect only_path(
@@ -146,10 +143,7 @@ test "a viewport with no size of its own is only stretched inside another" {
   expect only_path("<svg width='9' height='1'>{svg}</svg>") fails Problem.transformed
 }
 
-// Both rings run the same way, so only the even-odd rule leaves a hole.
-const framed = "M0 0H10V10H0Z M3 3H7V7H3Z"
-
-fn has_hole(svg: Str) -> Bool { Grid.of(outline.parse(svg))?.area() == 21_504 }
+fn has_hole(svg: Str) -> Bool { grid_of(svg).area() == 21_504 }
 
 // Gives each of twelve places its value, the strongest first. `decoy` goes wherever it can't count.
 fn with_fill_rules(values: [Text], decoy: Str) -> Text {

@@ -1,20 +1,19 @@
 import vectors { vec2 }
 import ./ornament_model
+import ./samples { placement_of, placements_of }
 
 // This is 50 left of the outline's center line.
 const corner = vec2(0.0, 100.0)
 
-fn parse(text: Str) -> Placement { Placement.read(text) else panic("it's valid") }
-
-expect twin_of(parse("30,80,-25,0.4")) == parse("70,80,25,0.4,m")
-expect twin_of(parse("120.5,80,0,0.4,m")) == parse("-20.5,80,0,0.4")
+expect twin_of(placement_of("30,80,-25,0.4")) == placement_of("70,80,25,0.4,m")
+expect twin_of(placement_of("120.5,80,0,0.4,m")) == placement_of("-20.5,80,0,0.4")
 
 test "a twin is the copy's mirror image, wherever the foot is" (
   x: i8,
   turn: i16,
   is_mirrored: Bool,
 ) {
-  placed = Placement { ..parse("{x},80,{turn},0.4"), is_mirrored }
+  placed = Placement { ..placement_of("{x},80,{turn},0.4"), is_mirrored }
   twin = twin_of(placed) else panic("it's near the frame")
   (foot, point) = (vec2(31.0, 97.0), vec2(72.0, 13.0))
   image = placed.transform(foot).apply(point)
@@ -22,11 +21,11 @@ test "a twin is the copy's mirror image, wherever the foot is" (
 }
 
 test "twins match in every number, but for whole turns" {
-  placed = parse("42,78,-25,0.4")
-  expect are_twins(placed, parse("58,78,{each(25, 385, -335, 9_000_000_000_025)},0.4,m"))
+  placed = placement_of("42,78,-25,0.4")
+  expect are_twins(placed, placement_of("58,78,{each(25, 385, -335, 9_000_000_000_025)},0.4,m"))
   expect not are_twins(
     placed,
-    parse(
+    placement_of(
       each(
         "58.000001,78,25,0.4,m",
         "58,78.000001,25,0.4,m",
@@ -42,7 +41,7 @@ test "twins match in every number, but for whole turns" {
 test "a middle copy's center line is upright, and less than 1 from the axis" {
   (x, turn, is_mirrored) =
     (each(23, 24, 25, 26, 73, 74, 75, 76), each(0, 180, -180, 360, 540, 90, 1), each(false, true))
-  placed = Placement { ..parse("{x}.5,100,{turn},0.5"), is_mirrored }
+  placed = Placement { ..placement_of("{x}.5,100,{turn},0.5"), is_mirrored }
   ends = [0.0, 100.0].map(y => ornament_model.follow([placed], corner, vec2(50.0, y)))
   expect is_middle(placed, corner)
     == (turn % 180 == 0 and ends.all(end => (end.x - 50.0).abs() < 1.0))
@@ -50,13 +49,13 @@ test "a middle copy's center line is upright, and less than 1 from the axis" {
 
 // In floats, 0.58 × 50 is a little under 29.
 test "a copy that's exactly 1 from the axis isn't a middle one" {
-  expect not is_middle(parse("{each("20", "22")},100,0,0.58"), corner)
-  expect is_middle(parse("{each("20.000001", "21.999999")},100,0,0.58"), corner)
+  expect not is_middle(placement_of("{each("20", "22")},100,0,0.58"), corner)
+  expect is_middle(placement_of("{each("20.000001", "21.999999")},100,0,0.58"), corner)
 }
 
 // Returns the placements that were added, and the number of each copy's twin, or 0.
 fn paired(text: Str) -> (Text, List<Int>) {
-  given = text.words().map(parse)
+  given = placements_of(text)
   Pairing { placements, twins } = pair_off(given, corner)
   expect placements[..given.size] == given
   added = placements[given.size..].map(placed => "{placed}").join(" ")
@@ -74,12 +73,12 @@ expect paired("{right} {left} {left}") == (right, [2, 1, 4, 3])
 expect paired("1,2,3,0.5,m 25,0,0,0.5 {left}") == ("99,2,-3,0.5 {right}", [4, 0, 5, 1, 3])
 
 test "a twin that no placement could hold is refused" {
-  far = parse(each("-9223372036755,0,5,0.5", "0,0,-9223372036854.775808,0.5"))
-  expect pair_off([parse(left), far], corner) fails TwinOutOfRange { copy_number: 2 }
+  far = placement_of(each("-9223372036755,0,5,0.5", "0,0,-9223372036854.775808,0.5"))
+  expect pair_off([placement_of(left), far], corner) fails TwinOutOfRange { copy_number: 2 }
 }
 
 test "pairing the result again changes nothing" (picks: List<u8>) {
   kinds = [left, right, "30,80,335,0.4", "25,0,0,0.5", "50,0,0,0.5", "50,0,0,0.5,m"]
-  once = pair_off(picks.map(pick => parse(kinds[Int(pick) % kinds.size])), corner)
+  once = pair_off(picks.map(pick => placement_of(kinds[Int(pick) % kinds.size])), corner)
   expect pair_off(once.placements, corner) == once
 }
