@@ -34,15 +34,6 @@ test "an SVG file that would be misread is refused" {
   ) fails svg_input.Problem.transformed
 }
 
-test "a transform counts in a style too" {
-  styled = "<svg><path d='{triangle}' style='fill: green; STYLE'/></svg>"
-  expect parse(
-    styled.replace("STYLE", "transform: scale(2, 1)")
-  ) fails svg_input.Problem.transformed
-  harmless = each("transform:translate(3px)", "transform: none", "text-transform: uppercase")
-  expect parse(styled.replace("STYLE", harmless)) == parse(triangle)
-}
-
 test "an outline with no size, or an absurd one, is refused" {
   expect parse(each("", "5,5", "5,5 5,5", "<svg><path/></svg>")) fails Problem.empty
   expect parse(

@@ -14,6 +14,9 @@ pub const framed = "M0 0H10V10H0Z M3 3H7V7H3Z"
 
 pub fn grid_of(sketch: Str) -> Grid { Grid.of(outline.parse(sketch)) else panic("it has an area") }
 
+// Whether a file whose path is `framed` is read with its hole.
+pub fn has_hole(svg: Str) -> Bool { grid_of(svg).area() == 21_504 }
+
 // A mistyped placement fails its test.
 pub fn placement_of(text: Str) -> Placement {
   Placement.read(text) else panic("a test's placement is written as --fix takes it")

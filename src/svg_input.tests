@@ -1,65 +1,4 @@
-import ./samples { framed, grid_of, triangle }
-
-test "a path that a style sheet stretches is refused" {
-  expect only_path(
-    "<svg><style>path \{ transform: scale(3, 1) }</style><path d='{triangle}'/></svg>"
-  ) fails Problem.transformed
-}
-
-test "so is one that's stretched by the scale property" {
-  expect only_path("<svg><path style='scale: 3 1' d='{triangle}'/></svg>") fails Problem.transformed
-}
-
-// Applies a declaration to the path, in each place and spelling that CSS allows.
-fn styled_with(name: Str, value: Str) -> Text {
-  css = each(
-    "{name}:{value}",
-    "fill: green;\n {name} : {value} !important;",
-    "{name}: {value}".upper_ascii(),
-    "/* a; b */ {name}: /* translate */ {value}",
-  )
-
-  path = "<path class='leaf' d='{triangle}'/>"
-  each(
-    "<svg><path style='{css}' d='{triangle}'/></svg>",
-    "<svg><g style='{css}'><g>{path}</g></g></svg>",
-    "<svg style='{css}'>{path}</svg>",
-    "<svg><defs><style>.stalk\{fill:red}.leaf\{{css}}</style></defs>{path}</svg>",
-    "<svg>{path}<style><![CDATA[ @media all \{ svg > path \{ {css} } } ]]></style></svg>",
-  )
-}
-
-test "CSS that changes the shape is refused, however it's applied" {
-  (name, value) = each(
-    ("transform", "translate(1px) skewX(9deg)"),
-    ("-webkit-transform", "scale(3, 1)"),
-    ("scale", "3 1"),
-    ("rotate", "90deg"),
-    ("offset", "ray(45deg)"),
-    ("offset-path", "ray(45deg)"),
-    ("d", `path("M0 0 H5 V5")`),
-  )
-  expect only_path(styled_with(name, value)) fails Problem.transformed
-}
-
-test "CSS that leaves the shape alone is accepted, however it's applied" {
-  (name, value) = each(
-    ("transform", "translate(1px, 2px) translateX(3px)"),
-    ("transform", "none"),
-    ("scale", "none"),
-    ("translate", "3px"),
-    ("transform-origin", "center"),
-    ("text-transform", "uppercase"),
-    ("stroke-dashoffset", "3"),
-  )
-  expect only_path(styled_with(name, value)).text == triangle
-}
-
-test "text outside a style sheet isn't CSS" {
-  before = each("<style/>", "<style></style>")
-  expect only_path("<svg>{before}<desc>scale: 2</desc><path d='{triangle}'/></svg>").text
-    == triangle
-}
+import ./samples { framed, has_hole, triangle }
 
 test "a file that breaks off in its second path isn't taken to have one" {
   expect only_path("<svg><path d='{triangle}'/><path d='M0 0 L") fails Problem.cut_short
@@ -117,8 +56,6 @@ test "however the path is shown, it's refused if it's shown again" {
   expect only_path(svg) fails Problem.cloned
 }
 
-fn has_hole(svg: Str) -> Bool { grid_of(svg).area() == 21_504 }
-
 // Gives each of twelve places its value, the strongest first. `decoy` goes wherever it can't count.
 fn with_fill_rules(values: [Text], decoy: Str) -> Text {
   at = List.filled_by(5, level => {
@@ -150,20 +87,6 @@ test "the strongest place that gives a fill rule decides, and with none it's non
   })
 
   expect has_hole(with_fill_rules(values, decoy: other)) == (strongest < 12 and rule == "evenodd")
-}
-
-test "a fill rule is read in each place and spelling that CSS allows" {
-  expect has_hole(styled_with("fill-rule", "evenodd").replace(triangle, framed))
-}
-
-test "the last fill rule in a piece of CSS counts, unless it's in a comment" {
-  (first, last) = each(("evenodd", "nonzero"), ("nonzero", "evenodd"))
-  css = "fill-rule:{first};fill-rule:{last};fill-rule:inherit;/* ;fill-rule:{first}; */"
-  svg = each(
-    "<svg><path style='{css}' d='{framed}'/></svg>",
-    "<svg><style>path\{{css}}</style><path d='{framed}'/></svg>",
-  )
-  expect has_hole(svg) == (last == "evenodd")
 }
 
 expect has_hole("<svg><path fill-rule=' EvenOdd ' d='{framed}'/></svg>")
@@ -475,66 +398,4 @@ test "HTML that's left open ends with its <foreignObject>, and a stray end tag e
 
   inner = spelling.element("svg", "viewBox='0 0 4 8' preserveAspectRatio='none'", path)
   expect only_path(spelled_file(:plain, aside + inner)) fails Problem.transformed
-}
-
-test "a style sheet's rules aren't missed after a url() that has /* in it" {
-  sheet = "<style>.x\{background:url(a/*.png)} path\{RULE}</style>"
-  svg = "<svg>{sheet}<path d='{framed}'/></svg>"
-  expect has_hole(svg.replace("RULE", "fill-rule:evenodd"))
-  expect only_path(svg.replace("RULE", "transform:scale(1,.5)")) fails Problem.transformed
-}
-
-// What would mean something in CSS, if it weren't in an address.
-table Mark      | text: Str {
-  letter        | "a"
-  comment_start | "/*"
-  comment_end   | "*/"
-  single_quote  | "'"
-  double_quote  | "\""
-  bracket       | "\\)"
-  backslash     | "\\\\"
-  url           | "url("
-  rules         | "/*;fill-rule:nonzero;scale:2;"
-}
-
-// A piece of CSS that gives the path no rule.
-type Filler = address(List<Mark>) | quoted_address | comment | string | other_function
-
-fn Filler.text(self) -> Text {
-  match self {
-    :address(marks) => "background:URL( a{marks.map(mark => mark.text).join("")} );"
-    :quoted_address => "background:url( \"a)/*.png\" );"
-    :comment => "/* url( ;fill-rule:nonzero;scale:2; */"
-    :string => "content:'url(/*';"
-    :other_function => "color:my-url(/* );fill-rule:nonzero;scale:2; */);"
-  }
-}
-
-test "an address hides no rule, and what seems a comment in it gives none" (
-  before: List<Filler>,
-  after: List<Filler>,
-) {
-  (start, end) = (before.map(filler => filler.text()), after.map(filler => filler.text()))
-  css = "{start.join("")}RULE;{end.join("")}"
-  svg = each(
-    "<svg><style>path\{{css}}</style><path d='{framed}'/></svg>",
-    "<svg><path style='{css.replace("'", "&apos;")}' d='{framed}'/></svg>",
-  )
-  expect only_path(svg.replace("RULE", "fill-rule:evenodd")).fill_rule == :evenodd
-  expect only_path(svg.replace("RULE", "scale:1 2")) fails Problem.transformed
-}
-
-test "a rule still counts after a url() that isn't closed" {
-  expect has_hole("<svg><path style='fill:url(#a;fill-rule:evenodd' d='{framed}'/></svg>")
-}
-
-test "what one style sheet leaves open hides nothing in the next" {
-  first = "<style>.x\{background:{each("url(a", "/* a", "'a")}</style>"
-  second = "<style>path\{/**/fill-rule:evenodd}</style>"
-  expect has_hole("<svg>{first}{second}<path d='{framed}'/></svg>")
-}
-
-test "a CSS string may be continued over a line's end, however that's written" {
-  sheet = "<style>.x\{content:'a\\{each("\n", "\r\n", "\r")}/*'} path\{fill-rule:evenodd}</style>"
-  expect has_hole("<svg>{sheet}<path d='{framed}'/></svg>")
 }
