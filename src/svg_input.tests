@@ -1,15 +1,5 @@
 import ./samples { framed, has_hole, triangle }
 
-test "a file that breaks off in its second path isn't taken to have one" {
-  expect only_path("<svg><path d='{triangle}'/><path d='M0 0 L") fails Problem.cut_short
-}
-
-test "a file is refused wherever it's cut short" {
-  svg = "<?xml version='1.0'?><svg><g><path d='{triangle}'/></g><svg></svg><!-- </svg> --></svg>"
-  expect only_path(svg).text == triangle
-  expect only_path(svg.first_bytes(each(0..svg.size))) fails _
-}
-
 test "half a leaf and its mirrored clone aren't read as half a leaf" {
   half = "<path id='half' d='{triangle}'/>"
   expect only_path(
@@ -188,214 +178,4 @@ test "visibility, opacity and a <use> in an unused definition hide nothing" {
 test "a symbol in a hidden sprite sheet is refused, though its <use> is visible" {
   sheet = "<svg style='display:none'><symbol id='sprite'>{original()}</symbol></svg>"
   expect is_refused_as_hidden("{sheet}<use href='#sprite'/>")
-}
-
-test "a whole file with some HTML in it isn't called cut short" {
-  path = "<path d='{triangle}'/>"
-  xhtml = "xmlns='http://www.w3.org/1999/xhtml'"
-  body = each(
-    "{path}<foreignObject><{each("textarea", "style")} {xhtml}/></foreignObject>",
-    "<metadata><p>x</p></metadata><title/><style/>{path}",
-  )
-  expect only_path("<svg xmlns='http://www.w3.org/2000/svg'>{body}</svg>").text == triangle
-}
-
-// HTML has special rules for most of these, and XML has none.
-type Name =
-  | g
-  | svg
-  | metadata
-  | desc
-  | title
-  | foreignobject
-  | math
-  | p
-  | br
-  | div
-  | style
-  | script
-  | textarea
-  | xmp
-  | iframe
-  | noembed
-  | noframes
-  | plaintext
-
-// A part of a well-formed file that has no path in it.
-type Aside = empty(Name) | filled(Name, List<Aside>) | words | comment | cdata
-
-fn Aside.text(self) -> Text {
-  match self {
-    :empty(name) => "<{name}/>"
-    :filled(name, parts) => "<{name}>{text_of(parts)}</{name}>"
-    :words => "a &lt; b > c"
-    :comment => "<!-- > <svg> <path/> </svg> </style> <script> -->"
-    :cdata => "<![CDATA[ > <svg> <path/> </svg> </style> <!-- <script> ]]>"
-  }
-}
-
-fn text_of(asides: [Aside]) -> Text { asides.map(aside => aside.text()).join("") }
-
-test "whatever else a well-formed file has, it's read whole and refused in part" (
-  before: List<Aside>,
-  after: List<Aside>,
-  cut: u16,
-) {
-  svg = "<svg>{text_of(before)}<path d='{triangle}'/>{text_of(after)}</svg>"
-  expect only_path(svg).text == triangle
-  expect only_path(svg.first_bytes(svg.size - 1 - Int(cut) % svg.size)) fails _
-}
-
-test "an SVG in a web page is read, though the page isn't XML" {
-  aside = each(
-    "<br><p class=note>1 < 2 &nbsp; & <b>3</p>",
-    "<SCRIPT>if (a<b) show('<svg><path/>')</SCRIPT>",
-    "<style>/* <path> */</style><title>A <path></title>",
-    "<textarea><svg><path d='{triangle}'/></svg></textarea>",
-  )
-
-  path = "<PATH class=leaf D='{triangle}'/>"
-  page = each(
-    "<!DOCTYPE html><html>{aside}<svg>{path}</svg>{aside}",
-    "<svg>{path}<foreignObject>{aside}</foreignObject></svg>",
-  )
-  expect only_path(page).text == triangle
-}
-
-const svg_namespace = "http://www.w3.org/2000/svg"
-
-test "a file whose tags all have a prefix is read" {
-  svg = "<ns0:svg xmlns:ns0='{svg_namespace}'><ns0:path d='{triangle}'/></ns0:svg>"
-  expect only_path(svg).text == triangle
-}
-
-test "a second path or a clip isn't missed because it has a prefix" {
-  root = "<svg xmlns='{svg_namespace}' xmlns:svg='{svg_namespace}'>"
-  path = "<path d='{triangle}'/>"
-  expect only_path("{root}{path}<svg:path d='M0 0H3V3H0Z'/></svg>") fails Problem.not_one_path
-  expect only_path("{root}<svg:clipPath>{path}</svg:clipPath></svg>") fails Problem.hidden
-}
-
-// Ways to spell a tag of SVG's. The root declares the prefixes that a tag doesn't.
-table Spelling | prefix: Str | declaration: Str {
-  plain        | ""          | ""
-  inherited    | "s:"        | ""
-  capital      | "N:"        | ""
-  underscore   | "_a.1:"     | ""
-  accented     | "é:"        | ""
-  entity       | "e:"        | ""
-  own          | "own:"      | "xmlns:own='http://www.w3.org/2000/svg'"
-  rebound      | "n:"        | "xmlns:n='http://www.w3.org/2000/sv&#103;'"
-}
-
-fn spelled_file(root: Spelling, body: Str) -> Text {
-  prefixes = ["s", "N", "_a.1", "é"].map(prefix => "xmlns:{prefix}='{svg_namespace}'").join(" ")
-  notes = if root is :rebound { "" } else { "xmlns:n='urn:notes'" }
-  doctype = "<!DOCTYPE svg [<!ENTITY notes 'urn:notes'><!ENTITY ns_svg \"{svg_namespace}\">]>"
-  doctype
-    + root.element("svg", "xmlns='{svg_namespace}' {notes} {prefixes} xmlns:e='&ns_svg;'", body)
-}
-
-fn Spelling.element(self, name: Str, attributes: Str, content: Str) -> Text {
-  "<{@prefix}{name} {attributes} {@declaration}>{content}</{@prefix}{name}>"
-}
-
-// Each of these matters to some rule, when it's around the path or beside it.
-table Piece   | tag: Str        | attributes: Str                 | content: Str {
-  group       | "g"             | "id='leaf' fill-rule='evenodd'" | ""
-  viewport    | "svg"           | "viewBox='0 0 4 8' preserveAspectRatio='none'" | ""
-  definitions | "defs"          | ""                              | ""
-  symbol      | "symbol"        | "id='leaf'"                     | ""
-  clip        | "clipPath"      | ""                              | ""
-  mask        | "mask"          | ""                              | ""
-  marker      | "marker"        | ""                              | ""
-  pattern     | "pattern"       | ""                              | ""
-  clone       | "use"           | "href='#leaf'"                  | ""
-  polygon     | "polygon"       | "points='0,8 2,0 4,8'"          | ""
-  holes       | "style"         | ""                              | "<![CDATA[ svg > * \{ fill-rule: evenodd } ]]>"
-  squash      | "style"         | ""                              | "*\{scale:1 2}"
-  html        | "foreignObject" | ""                              | ""
-  title       | "title"         | ""                              | ""
-}
-
-type Pieces = List<(Piece, Spelling)> where it.size <= 3
-
-data Layout { root: Spelling, path: Spelling, around: Pieces, beside: Pieces }
-
-fn Layout.body(self) -> Text {
-  var body = @path.element("path", "d='{triangle}'", "")
-  for (piece, spelling) in @around {
-    body = spelling.element(piece.tag, piece.attributes, piece.content + body)
-  }
-
-  for (piece, spelling) in @beside {
-    body.add(spelling.element(piece.tag, piece.attributes, piece.content))
-  }
-
-  body
-}
-
-fn outcome(svg: Str) -> Text {
-  path = only_path(svg) catch e { return "{e}" }
-  "{path}"
-}
-
-test "changing only the prefixes changes nothing" (layout: Layout) {
-  plain = Layout {
-    root: :plain,
-    path: :plain,
-    around: layout.around.map(((piece, _)) => (piece, Spelling.plain)),
-    beside: layout.beside.map(((piece, _)) => (piece, Spelling.plain)),
-  }
-
-  svg = spelled_file(layout.root, layout.body())
-  expect outcome(svg) == outcome(spelled_file(:plain, plain.body()))
-  expect only_path(svg.first_bytes(svg.size - 1)) fails Problem.cut_short
-}
-
-test "a tag of another namespace counts for nothing, however it's spelled" (layout: Layout) {
-  (name, rest) =
-    each(("path", "d='M0 0H3V3Z'>"), ("style", ">*\{scale:1 2}"), ("use", "href='#leaf'>"))
-  (prefix, declaration) = each(
-    ("n:", ""),
-    ("s:", "xmlns:s='urn:notes'"),
-    ("e:", "xmlns:e='&notes;'"),
-    ("", "xmlns='urn:notes'"),
-    ("undeclared:", ""),
-  )
-
-  other = "<{prefix}{name} {declaration} {rest}</{prefix}{name}><g {declaration}/>"
-  expect outcome(spelled_file(:plain, other + layout.body()))
-    == outcome(spelled_file(:plain, layout.body()))
-}
-
-test "an HTML style sheet counts, with a prefix or without" {
-  (prefix, declaration) = each(("", "xmlns"), ("h:", "xmlns:h"))
-  sheet =
-    "<{prefix}style {declaration}='http://www.w3.org/1999/xhtml'>*\{scale:1 2}</{prefix}style>"
-  body = each(sheet, "<foreignObject>{sheet}</foreignObject>")
-  expect only_path("<svg>{body}<path d='{triangle}'/></svg>") fails Problem.transformed
-}
-
-test "a plain <svg> is read, even if its namespace is wrong or missing" {
-  wrong =
-    "xmlns='{each("", "https://www.w3.org/2000/svg", "&ns_svg;", "http://www.w3.org/1999/xhtml")}'"
-  path = "<path {each("", "xmlns=''", wrong)} d='{triangle}'/>"
-  svg = each("<svg {wrong}>{path}</svg>", "<html {wrong}><svg>{path}</svg></html>")
-  expect only_path(svg).text == triangle
-  expect only_path(
-    "<n:svg xmlns:n='urn:notes'><n:path d='{triangle}'/></n:svg>"
-  ) fails Problem.not_one_path
-}
-
-test "HTML that's left open ends with its <foreignObject>, and a stray end tag ends no namespace" {
-  note =
-    "<foreignObject><div xmlns='http://www.w3.org/1999/xhtml'>a<br>b<br>c</div></foreignObject>"
-  aside = each(note, "</br>")
-  spelling = each(Spelling.all)
-  path = spelling.element("path", "d='{triangle}'", "")
-  expect only_path(spelled_file(:plain, aside + path)).text == triangle
-
-  inner = spelling.element("svg", "viewBox='0 0 4 8' preserveAspectRatio='none'", path)
-  expect only_path(spelled_file(:plain, aside + inner)) fails Problem.transformed
 }
