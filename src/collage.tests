@@ -11,7 +11,7 @@ test "an adjustment that raises the score is kept" {
   expect collage.coverage == Coverage { covered: 12_800, spill: 0, overlap: 0 }
 }
 
-test "one that spills, overlaps or only ties is dropped" {
+test "an adjustment that spills, overlaps or only ties is dropped" {
   grid = grid_of(square)
   var collage = Collage(grid, [quarter(0, 0)], [quarter(50, 0)])
   expect not collage.adjust(1, each(quarter(60, 0), quarter(40, 0), quarter(50, 50)))

@@ -41,7 +41,7 @@ test "rounding doesn't split shapes of one size" {
 }
 
 // 0.625^9 × 0.64^6 is exactly a thousandth, and some orders of those scales round to just below it.
-test "nor does it split them at the smallest size that's divided" {
+test "rounding doesn't split shapes of the smallest size that's divided" {
   shapes = grow(with_scales([0.625, 0.64]), corner, Int.max_value())
   parents = Set.of(shapes.filter_map(shape => shape.lineage?.parent))
   var fates = Set<Bool>()

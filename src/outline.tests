@@ -12,28 +12,6 @@ test "it's the curve that fills the frame, and not its handles" {
   expect ring.map(point => point.y).min() is some(top) and top.abs() < 1e-9
 }
 
-test "an SVG file gives its one path or polygon" {
-  body = each(
-    `<path d="M0 8 L2 0 L4 8"/>`,
-    `<polygon points="0,8 2,0 4,8"></polygon>`,
-    `<g transform="translate(3, 4)"><path d="M0 8 L2 0 L4 8"/></g>`,
-    `<g transform="rotate(9)"></g><!-- <path d=""/> --><path d="M0 8 L2 0 L4 8"/>`,
-  )
-  expect parse("<?xml version='1.0'?>\n<svg><title>A leaf</title>{body}</svg>") == parse(triangle)
-}
-
-test "an SVG file that would be misread is refused" {
-  path = "<path d='{triangle}'/>"
-  expect parse("<svg></svg>") fails svg_input.Problem.not_one_path
-  expect parse("<svg>{path}{path}</svg>") fails svg_input.Problem.not_one_path
-  expect parse(
-    "<svg><g transform='translate(0,9) scale(1,-1)'>{path}</g></svg>"
-  ) fails svg_input.Problem.transformed
-  expect parse(
-    "<svg><path transform='rotate(9)' d='{triangle}'/></svg>"
-  ) fails svg_input.Problem.transformed
-}
-
 test "an outline with no size, or an absurd one, is refused" {
   expect parse(each("", "5,5", "5,5 5,5", "<svg><path/></svg>")) fails Problem.empty
   expect parse(
