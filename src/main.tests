@@ -4,75 +4,13 @@ import vectors { vec2 }
 import server/scenarios {
   CommandResult, check_all_or_nothing, check_concurrent, read_file, run_command, write_file,
 }
-import ./coverage_model
-import ./ornament_model { Route }
-import ./placement { Point }
-import ./samples { framed, grid_of, placement_of, square }
-import ./svg_reader { Label, Matrix, check_plate, is_near, linked_shapes, read_page }
-
-// This has a hole and an island, has no symmetry, and has its foot far from 0,0. It fills the frame
-// as it is, so the picture should have these very numbers.
-const holed_leaf = "M47 100 10 41 58 0 78 53Z M41 37 49 66 61 33Z M83 71 90 92 72 88Z"
-
-const holed_leaf_rings: List<List<Point>> = [
-  [vec2(47.0, 100.0), vec2(10.0, 41.0), vec2(58.0, 0.0), vec2(78.0, 53.0)],
-  [vec2(41.0, 37.0), vec2(49.0, 66.0), vec2(61.0, 33.0)],
-  [vec2(83.0, 71.0), vec2(90.0, 92.0), vec2(72.0, 88.0)],
-]
-
-const kite = "41.3,97.1\n8.2,60.7\n71.9,1.3\n80.6,66.2\n"
-
-// The square again, as a drawing program might save it.
-const square_svg = """
-  <?xml version="1.0" encoding="UTF-8" standalone="no"?>
-  <!-- Created with a drawing program -->
-  <!DOCTYPE svg PUBLIC "-//W3C//DTD SVG 1.1//EN" "svg11.dtd">
-  <svg xmlns="http://www.w3.org/2000/svg" xmlns:xlink="http://www.w3.org/1999/xlink"
-    width="210mm" height="297mm" viewBox="0 0 744.09 1052.36" preserveAspectRatio="none">
-    <title>Leaf &amp; stalk</title>
-    <defs>
-      <style><![CDATA[ /* ink */ .st0 \{ fill: #264032; transform: none; } ]]></style>
-      <path id="path1" class="st0" d="m 10,20 h 6.4e1 v 64 l -64,0 z"/>
-    </defs>
-    <g id="layer1" style="display:inline" transform="translate(-3.5,12)">
-      <use xlink:href="#path1"/>
-    </g>
-  </svg>
-  """
-
-fn with_tool(scene: fn()) {
-  scenarios.run(
-    main,
-    autostart: false,
-    files: [
-      ("square", square),
-      ("square.svg", square_svg),
-      ("line", "0,0 9,9"),
-      ("broken", "M0 0 L1"),
-      ("blank", ""),
-      ("leaf", holed_leaf),
-      ("kite", kite),
-    ],
-    scene,
-  )
+import ./command/checks { check_score, run_and_check_picture }
+import ./command/tool {
+  Fixes, fix_options, gasket, gasket_report, holed_leaf, holed_leaf_rings, placements_in, report_of,
+  score_in, with_tool,
 }
-
-// Reads each line such as "copy 1: 0,0,0,0.5 (fixed)".
-fn placements_in(report: Str) -> List<Placement> {
-  lines = report.lines().filter(line => line.starts_with("copy "))
-  lines.map(line => placement_of(line.words().get(2) else panic("a copy has a placement")))
-}
-
-const gasket = "square -n 3 --fix 0,0,0,0.5 --fix 0,50,0,0.5 --fix 100,50,90,0.5 --shapes 20"
-
-const gasket_report = """
-  copy 1: 0,0,0,0.5 (fixed)
-  copy 2: 0,50,0,0.5 (fixed)
-  copy 3: 100,50,90,0.5 (fixed)
-  score 19200: 19200 of 25600 cells covered, less 0 of spill and 0 of overlap
-  17 shapes drawn
-
-  """
+import ./samples { framed, grid_of, square }
+import ./svg_reader { Matrix, check_plate, is_near, linked_shapes, read_page }
 
 test "it prints the picture or saves the same one, and reports the fit" with scenarios {
   with_tool(() => {
@@ -106,7 +44,7 @@ test "the file never has more shapes than were asked for" with scenarios {
 test "fixing the reported placements gives the same picture with any seed" with scenarios {
   with_tool(() => {
     first = run_command("square -n 3 --rounds 3 --shapes 50")
-    fixes = placements_in(first.stderr).map(placed => "--fix={placed}").join(" ")
+    fixes = fix_options(placements_in(first.stderr))
     expect run_command("square -n 3 --seed 9 --shapes 50 {fixes}").stdout == first.stdout
   })
 }
@@ -127,101 +65,24 @@ test "the search gets each of its options" with scenarios {
   })
 }
 
-// Whether each route's shape is drawn, just as often as there are routes to it, and no other is.
-fn are_drawn(routes: [Route], drawn: [Matrix]) -> Bool {
-  corners = holed_leaf_rings[0]
-  nearby = routes.map(route => {
-    places = corners.map(corner => (corner, ornament_model.follow(route, corners[0], corner)))
-    List
-      .filled_by(drawn.size, at => Int(at))
-      .filter(at => places.all(((from, to)) => is_near(drawn[at].apply(from), to)))
-  })
-
-  var route_of = Map<Int, Int>()
-  for route in 0..routes.size {
-    var tried = Set<Int>()
-    if not pair_off(route, nearby, edit route_of, edit tried) { return false }
-  }
-
-  route_of.size == drawn.size
-}
-
-// Gives a route a nearby shape of its own. Tiny shapes are near several routes, so an earlier route
-// may have to move to another.
-fn pair_off(
-  route: Int,
-  nearby: [List<Int>],
-  edit route_of: Map<Int, Int>,
-  edit tried: Set<Int>,
-) -> Bool {
-  if nearby[route].first_where(shape => not route_of.has(shape)) is some(free) {
-    route_of[free] = route
-    return true
-  }
-
-  for shape in nearby[route] {
-    if tried.has(shape) { continue }
-    tried.add(shape)
-    rival = route_of[shape]
-    if pair_off(rival, nearby, edit route_of, edit tried) {
-      route_of[shape] = route
-      return true
-    }
-  }
-
-  false
-}
-
-// Runs the command on the holed leaf, and holds all of its picture to the placements in its report.
-fn run_and_check_picture(options: Str, max_shapes: Int) -> (List<Placement>, Text) {
-  run = run_command("leaf {options} --rounds 3 --shapes {max_shapes}")
-  expect run.exit_code == 0
-  placements = placements_in(run.stderr)
-  page = read_page(run.stdout)
-  expect page.rings == holed_leaf_rings and page.fill_rules.keys() == ["nonzero"]
-  expect page.collage.size == 1 + placements.size and page.dots.size == placements.size
-  expect are_drawn([[]], page.collage[..1])
-  for at, placed in placements {
-    expect are_drawn([[placed]], [page.collage[at + 1]])
-    expect page.dots[at] == Label { text: "{at + 1}", position: vec2(F64(placed.x), F64(placed.y)) }
-  }
-
-  model = ornament_model.grow(placements, max_shapes - page.collage.size)
-  expect are_drawn(model.washes, page.washes)
-  expect are_drawn(model.leaves, page.leaves)
-  (placements, run.stderr)
-}
-
 test "the picture shows the very outline and placements that were scored" with scenarios {
   seed = each(1..4)
   with_tool(() => {
-    (placements, stderr) =
-      run_and_check_picture("-n 3 --fix 48,71,4,0.7 --seed {seed}", max_shapes: 90)
-    counted = coverage_model.count(holed_leaf_rings, "nonzero", placements, margin: 80)
-    expect stderr.contains(
-      "score {counted.covered - counted.spill - counted.overlap}: {counted.covered} of "
-    )
-    expect stderr.contains("less {counted.spill} of spill and {counted.overlap} of overlap")
+    report = run_and_check_picture("-n 3 --fix 48,71,4,0.7 --seed {seed}", max_shapes: 90)
+    check_score(report, holed_leaf_rings, "nonzero")
   })
 }
-
-// With so few scales, shapes often tie for the largest.
-type Tenths = Int where 1 <= it <= 9
-type Fixes = List<(i8, i8, i16, Tenths, Bool)> where 1 <= it.size <= 4
 
 test "any fixed placements grow into the model's ornament" (fixes: Fixes, spare: u8)
     with scenarios {
-  fixed = fixes.map(((x, y, turn, tenths, is_mirrored)) => {
-    placement_of("{x},{y},{turn},0.{tenths}{if is_mirrored { ",m" } else { "" }}")
-  })
-
-  options = "-n {fixed.size} " + fixed.map(placed => "--fix={placed}").join(" ")
+  fixed = fixes.map(fix => fix.placement())
+  options = "-n {fixed.size} {fix_options(fixed)}"
   with_tool(() => {
-    expect run_and_check_picture(options, fixed.size + 2 + Int(spare)).0 == fixed
+    expect placements_in(run_and_check_picture(options, fixed.size + 2 + Int(spare))) == fixed
   })
 }
 
-test "so do placements whose leaves all but coincide" with scenarios {
+test "placements whose leaves all but coincide grow into the model's ornament" with scenarios {
   with_tool(() => {
     _ = run_and_check_picture("-n 2 --fix 0,0,0,0.1 --fix 0,0,1,0.1", max_shapes: 34)
   })
@@ -335,14 +196,7 @@ test "the cells that are scored are those that the picture fills, by either rule
     page = read_page(run.stdout)
     expect page.fill_rules.keys() == [rule]
     expect page.washes.size > 0 and page.leaves.size > 0
-
-    placements = placements_in(run.stderr)
-    counted = coverage_model.count(page.rings, rule, placements, margin: 120)
-    whole = coverage_model.area(page.rings, rule)
-    expect run.stderr.contains(
-      ": {counted.covered} of {whole} cells covered, "
-        + "less {counted.spill} of spill and {counted.overlap} of overlap"
-    )
+    check_score(run.stderr, page.rings, rule)
   })
 }
 
@@ -375,13 +229,6 @@ test "rows of three numbers aren't read as pairs" with scenarios {
   })
 }
 
-// Returns the report of a command that has to succeed.
-fn report_of(arguments: Str) -> Text {
-  run = run_command("{arguments} -o out.svg")
-  expect run.exit_code == 0 and run.stdout == ""
-  run.stderr
-}
-
 test "a mirrored copy is scored as it's drawn, with its holes" with scenarios {
   with_tool(() => {
     expect report_of("kite -n 1 --fix 44,88,35,0.6,m")
@@ -402,10 +249,6 @@ test "--mirror fills a gap that only a flipped copy fits" with scenarios {
     mirrored = report_of("{command} --mirror")
     expect mirrored.contains(",m\n") and score_in(mirrored) >= 9600 * 97 / 100
   })
-}
-
-fn score_in(report: Str) -> Int {
-  report.cut_text("score ").1?.cut(':').0.to_int() else panic("a report has a score")
 }
 
 test "a fixed copy's twin is added, after those that were given and before the free ones"
@@ -476,8 +319,7 @@ test "a symmetric report gives the same picture again, and so does --mirror" (
     first = run_command("{command}{fixes}")
     expect first.exit_code == 0 and run_command("{command}{fixes} --mirror") == first
 
-    reported = placements_in(first.stderr).map(placed => " --fix={placed}")
-    again = run_command("{command}{reported.join("")}")
+    again = run_command("{command} {fix_options(placements_in(first.stderr))}")
     expect again.stdout == first.stdout
     expect again.stderr.replace(" (fixed)", "") == first.stderr.replace(" (fixed)", "")
   })
@@ -522,10 +364,9 @@ test "what grows from one twin grows from the other, in its colors, wherever the
 test "a mirrored or symmetric picture shows the very placements that were scored" with scenarios {
   (mode, seed) = (each("--mirror", "--symmetric"), each(1..3))
   with_tool(() => {
-    (placements, stderr) =
+    report =
       run_and_check_picture("{mode} -n 5 --fix 45,71,-24,0.5,m --seed {seed}", max_shapes: 150)
-    counted = coverage_model.count(holed_leaf_rings, "nonzero", placements, margin: 80)
-    expect score_in(stderr) == counted.covered - counted.spill - counted.overlap
+    check_score(report, holed_leaf_rings, "nonzero")
   })
 }
 
@@ -581,13 +422,10 @@ test "an ornament that's divided once gives a plate with one wash and one leaf" 
 
 test "any fixed placements give a plate of the picture's whole ornament" (fixes: Fixes, spare: u8)
     with scenarios {
-  options = fixes.map(((x, y, turn, tenths, is_mirrored)) => {
-    "--fix={x},{y},{turn},0.{tenths}{if is_mirrored { ",m" } else { "" }}"
-  })
-
+  options = fix_options(fixes.map(fix => fix.placement()))
   shapes = fixes.size + 2 + Int(spare)
   with_tool(() => {
-    _ = run_and_check_plate("leaf -n {fixes.size} {options.join(" ")} --shapes {shapes}")
+    _ = run_and_check_plate("leaf -n {fixes.size} {options} --shapes {shapes}")
   })
 }
 
