@@ -7,6 +7,10 @@ test "the outline is centered in the frame, and its longer side fills it" {
   expect outline.foot() == vec2(25.0, 100.0)
 }
 
+test "a list of points has one ring, even with a blank line in it" {
+  expect parse("0,0 9,0 9,9 0,9\n\n3,3 3,6 6,6").rings.map(ring => ring.size) == [7]
+}
+
 test "it's the curve that fills the frame, and not its handles" {
   ring = parse("M0 0 Q1 -20 2 0").rings[0]
   expect ring.map(point => point.y).min() is some(top) and top.abs() < 1e-9

@@ -21,7 +21,7 @@ fn score_of(sketch: Str, placement: Str) -> Int {
 }
 
 // Returns the message, once it has checked that nothing was printed or saved.
-fn refusal_of(sketch: Str) -> Text {
+fn refusal_of(sketch: [u8]) -> Text {
   write_file("sketch", sketch)
   write_file("old.svg", "an earlier picture")
   run = run_command("sketch --rounds 1 {each("", "-o old.svg", "-o new.svg", "--plate old.svg")}")
@@ -98,6 +98,25 @@ test "an SVG with an empty HTML element in it is read" with scenarios {
   })
 }
 
+test "a plain outermost <svg> is read, though its xmlns is wrong" with scenarios {
+  with_tool(() => {
+    expect score_of("<svg xmlns='urn:wrong'>{strip}</svg>", "30,0,0,0.5") == 2560
+  })
+}
+
+test "a visible path is read whole, whatever its clip, its fill and its page" with scenarios {
+  sketch = "<svg {xmlns} viewBox='0 0 5 5'><clipPath id='c'><circle r='3'/></clipPath>"
+    + "<g transform='translate(1,2)'><path clip-path='url(#c)' fill='none' d='m0 0h10v6h-10z'/></g>"
+    + "</svg>"
+  with_tool(() => { expect score_of(sketch, "0,20,0,0.5") == 3840 })
+}
+
+test "half a leaf with a mirrored <use> is refused as repeated" with scenarios {
+  sketch = "<svg><path id='half' d='M5 10L0 5 5 0Z'/>"
+    + "<use href='#half' transform='matrix(-1,0,0,1,10,0)'/></svg>"
+  with_tool(() => { expect refusal_of(sketch).contains("repeated") })
+}
+
 test "an SVG is refused if it has a second path with a prefix" with scenarios {
   sketch = "<svg {xmlns} xmlns:svg='http://www.w3.org/2000/svg'>"
     + "{diamond}<svg:path d='M0 0H3V3H0Z'/></svg>"
@@ -125,6 +144,11 @@ test "a path that can't be seen doesn't become the leaf" with scenarios {
       + "</svg>",
   )
   with_tool(() => { expect refusal_of(sketch).contains("hidden") })
+}
+
+test "a file that isn't UTF-8 is refused" with scenarios {
+  latin_1 = concat(["<svg><title>caf", [u8(0xe9)], "</title>{diamond}</svg>"])
+  with_tool(() => { expect refusal_of(latin_1).contains("UTF-8") })
 }
 
 test "rows of three numbers aren't read as pairs" with scenarios {

@@ -3,7 +3,7 @@ import random
 import server/scenarios { run_command, write_file }
 import /src/svg_reader { read_page }
 import ./checks { check_score, run_and_check_picture }
-import ./tool { Fixes, fix_options, holed_leaf_rings, placements_in, with_tool }
+import ./tool { Fixes, fix_options, holed_leaf_rings, placements_in, report_of, with_tool }
 
 test "the picture never has more shapes than were asked for" with scenarios {
   limit = each(4, 5, 6, 7, 50)
@@ -11,6 +11,17 @@ test "the picture never has more shapes than were asked for" with scenarios {
     run = run_command("square -n 2 --rounds 1 --shapes {limit}")
     drawn = run.stdout.count("<use ")
     expect 4 <= drawn <= limit and run.stderr.ends_with("\n{drawn} shapes drawn\n")
+  })
+}
+
+test "the growth stops at the smallest size, or at one that there's no room to divide"
+    with scenarios {
+  (options, drawn) = each(
+    ("-n 2 --fix 0,0,0,0.5 --fix 50,50,0,0.5 --shapes 5000", 2050),
+    ("-n 3 --fix 0,0,0,0.5 --fix 50,0,0,0.5 --fix 0,50,0,0.5 --shapes 367", 125),
+  )
+  with_tool(() => {
+    expect report_of("square {options}").ends_with("\n{drawn} shapes drawn\n")
   })
 }
 
