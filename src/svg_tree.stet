@@ -2,6 +2,7 @@
 // well formed, since the SVG may be part of a web page, or have been copied from one.
 import html
 import html/scan
+import ./css { Declaration }
 import ./namespaces { Namespaces }
 
 const svg_namespace = "http://www.w3.org/2000/svg"
@@ -20,6 +21,15 @@ pub data Tag { name: Text, attributes: List<(Text, Text)>, place: Place }
 pub fn Tag.get(self, name: Str) -> Str? {
   at = try @attributes.find_where(((other, _)) => other == name)
   @attributes[at].1
+}
+
+pub fn Tag.style(self) -> List<Declaration> { css.declarations(@get("style") else "") }
+
+// Returns the values that the tag gives a property, strongest first. Its style beats its attribute.
+pub fn Tag.values_of(self, property: Str) -> List<Text> {
+  var values = css.values_in(@style(), property)
+  if @get(property) is some(value) { values.push(css.plain(value).trim()) }
+  values
 }
 
 // The text is what's directly inside the element.

@@ -36,8 +36,7 @@ fn box_of(tag: Tag, clone: Tag?, style_sheets: [Text]) -> Proportions {
 
   // A length needs a unit in a sheet, though not in an SVG's style attribute.
   rules = style_sheets.flat_map(sheet => css.declarations_for(sheet, selectors_of(tag)))
-  style = rules.filter(given => given.value.to_float() is none)
-    + css.declarations(tag.get("style") else "")
+  style = rules.filter(given => given.value.to_float() is none) + tag.style()
   (styled_width, styled_height) = (styled_side(style, "width"), styled_side(style, "height"))
 
   // An automatic side keeps the proportions that the attributes give.
