@@ -32,57 +32,89 @@ fn filling_view(tag: Tag) -> View? {
 type Proportions = ratio(F64) | fits_view | unknown
 
 fn box_of(tag: Tag, clone: Tag?, style_sheets: [Text]) -> Proportions {
-  if tag.place is :drawing { return inner_box(tag, clone) }
+  if tag.place is :drawing { inner_box(tag, clone) } else { outer_box(tag, style_sheets) }
+}
 
-  // A length needs a unit in a sheet, though not in an SVG's style attribute.
-  rules = style_sheets.flat_map(sheet => css.declarations_for(sheet, selectors_of(tag)))
-  style = rules.filter(given => given.value.to_float() is none) + tag.style()
-  (styled_width, styled_height) = (styled_side(style, "width"), styled_side(style, "height"))
+// CSS doesn't size an inner viewport, but each side of its <use> replaces its own. With no size of
+// its own, it fills the viewport around it.
+fn inner_box(tag: Tag, clone: Tag?) -> Proportions {
+  (width, height) = own_size(tag) else return :unknown
+  use = clone else return compare(width, height)
+  used = sides_in_attributes(use)
+  compare(used.width.length_or(width), used.height.length_or(height))
+}
 
-  // An automatic side keeps the proportions that the attributes give.
-  if is_automatic(styled_width) or is_automatic(styled_height) {
-    (some(width), some(height)) =
-      (own_side(tag, "width"), own_side(tag, "height")) else return :fits_view
+// The box of an <svg> that the window or HTML lays out.
+fn outer_box(tag: Tag, style_sheets: [Text]) -> Proportions {
+  styled = sides_in_css(tag, style_sheets)
+
+  // In CSS, an automatic side keeps the proportions that the attributes give.
+  if styled.has(:automatic) {
+    (width, height) = own_size(tag) else return :fits_view
     return compare(width, height)
   }
 
-  // A missing side fills the window. In HTML, it follows the other side.
-  width = styled_width else outer_side(tag, "width")
-  height = styled_height else outer_side(tag, "height")
-  if tag.place is not :window and (width is none or height is none) { return :fits_view }
-  sides = (width else "100%", height else "100%")
-  if sides == ("100%", "100%") and tag.place is not :foreign_object { return :fits_view }
-  compare(sides.0, sides.1)
+  // In HTML, a missing side follows the other one.
+  sides = styled.over(sides_in_attributes(tag))
+  if sides.has(:missing) and tag.place is not :window { return :fits_view }
+
+  // Any other side that has no length fills the room that there is. Filling a window or a web page
+  // gives the drawing no proportions, but a <foreignObject> has some of its own.
+  (width, height) = (sides.width.length_or("100%"), sides.height.length_or("100%"))
+  if width == "100%" and height == "100%" and tag.place is not :foreign_object { return :fits_view }
+  compare(width, height)
 }
 
-// CSS doesn't size an inner viewport. With no size of its own, it fills the one around it.
-fn inner_box(tag: Tag, clone: Tag?) -> Proportions {
-  (some(width), some(height)) =
-    (own_side(tag, "width"), own_side(tag, "height")) else return :unknown
-  use = clone else return compare(width, height)
-  compare(side(use, "width") else width, side(use, "height") else height)
+// A width or a height, as one place gives it.
+type Side = missing | automatic | length(Text)
+
+fn Side.length_or(self, other: Str) -> Text {
+  if self is :length(length) { length } else { other }
 }
 
-fn side(tag: Tag, name: Str) -> Text? {
-  length = (try tag.get(name)).trim().lower_ascii()
-  if length is "" | "auto" { none } else { length }
+data Sides { width: Side, height: Side }
+
+fn Sides.has(self, side: Side) -> Bool { @width == side or @height == side }
+
+// Takes each side that's missing here from a weaker place.
+fn Sides.over(self, weaker: Sides) -> Sides {
+  Sides {
+    width: if @width is :missing { weaker.width } else { @width },
+    height: if @height is :missing { weaker.height } else { @height },
+  }
 }
 
-// As an attribute, unlike in CSS, `auto` fills the room that there is.
-fn outer_side(tag: Tag, name: Str) -> Text? {
-  if tag.get(name) is none { none } else { side(tag, name) else "100%" }
+fn sides_in_attributes(tag: Tag) -> Sides {
+  Sides { width: side_in_attribute(tag, "width"), height: side_in_attribute(tag, "height") }
 }
 
-// A percentage only gives a share of some other size.
-fn own_side(tag: Tag, name: Str) -> Text? {
-  length = try side(tag, name)
-  if length.ends_with("%") { none } else { length }
+fn side_in_attribute(tag: Tag, name: Str) -> Side {
+  value = (tag.get(name) else return :missing).trim().lower_ascii()
+  if value is "" | "auto" { :automatic } else { :length(value) }
 }
 
-fn styled_side(style: [Declaration], name: Str) -> Text? { css.values_in(style, name).first() }
+fn sides_in_css(tag: Tag, style_sheets: [Text]) -> Sides {
+  // A length needs a unit in a sheet, though not in an SVG's style attribute.
+  rules = style_sheets.flat_map(sheet => css.declarations_for(sheet, selectors_of(tag)))
+  style = rules.filter(given => given.value.to_float() is none) + tag.style()
+  Sides { width: side_in_css(style, "width"), height: side_in_css(style, "height") }
+}
 
-fn is_automatic(length: Text?) -> Bool {
-  length is some("auto" | "initial" | "inherit" | "unset" | "revert")
+fn side_in_css(style: [Declaration], name: Str) -> Side {
+  value = css.values_in(style, name).first() else return :missing
+  if value is "auto" | "initial" | "inherit" | "unset" | "revert" {
+    :automatic
+  } else {
+    :length(value)
+  }
+}
+
+// Returns the width and height in a tag's attributes, if it has both. A percentage won't do, since
+// it only gives a share of some other size.
+fn own_size(tag: Tag) -> (Text, Text)? {
+  Sides { width: :length(width), height: :length(height) } =
+    sides_in_attributes(tag) else return none
+  if width.ends_with("%") or height.ends_with("%") { none } else { (width, height) }
 }
 
 // The simple selectors that match an <svg>.
