@@ -1,15 +1,12 @@
 // Splits an SVG file into its elements. A well-formed file is read as XML. But nothing has to be
 // well formed, since the SVG may be part of a web page, or have been copied from one.
-import html
 import html/scan
 import ./css { Declaration }
 import ./namespaces { Namespaces }
+import ./svg_tokens { Tokens, WrittenTag }
 
 const svg_namespace = "http://www.w3.org/2000/svg"
 const html_namespace = "http://www.w3.org/1999/xhtml"
-
-const separators = ascii_set(" \t\n\r\u{c}/")
-const name_ends = ascii_set(" \t\n\r\u{c}/>")
 
 // What lays an element out. The root has the window, and SVG's own elements are in a drawing. HTML
 // lays out the rest, either in a web page or inside an SVG.
@@ -38,16 +35,25 @@ pub data Node { tag: Tag, parent: Size?, text: Text = "" }
 // Returns the elements in the file's order, or none if it ends inside an <svg>.
 pub fn read(source: Str) -> List<Node>? {
   text = scan.normalize_text(source)
-  var reader = Reader { rest: text }
-  while not reader.rest.is_empty() { reader.read_next() }
-  if reader.open_svgs > 0 { none } else { take reader.nodes }
+  var reader = Reader { tokens: Tokens(text) }
+  while reader.tokens.read(reader.is_in_svg()) is some(token) {
+    match take token {
+      :start(written) => reader.start(written)
+      :end(name) => reader.end(name)
+      :text(content) => reader.add_text(content)
+      :declaration(markup) => reader.namespaces.read_entity(markup)
+      :comment => {}
+    }
+  }
+
+  if reader.is_in_svg() { none } else { take reader.nodes }
 }
 
 // What an open element sets for its contents.
 data Scope { written_name: Text, prefixes: List<Text>, place: Place }
 
 type Reader {
-  rest: Str,
+  tokens: Tokens,
   nodes: List<Node> = [],
   parent: Size? = none,
   open_svgs: Int = 0,
@@ -57,66 +63,16 @@ type Reader {
   root_namespace: Text = "",  // that of the outermost <svg>, if it has no prefix
 }
 
-fn Reader.read_next(edit self) {
-  if @open_svgs > 0 and @rest.strip_prefix("<![CDATA[") is some(section) {
-    (text, after) = section.cut_text("]]>")
-    @add_text(text)
-    @rest = after else ""
-  } else if opens_tag(@rest, "<") {
-    if @read_tag("<") is some(written) { @start(written) }
-  } else if opens_tag(@rest, "</") {
-    if @read_tag("</") is some(written) { @end(written.name) }
-  } else if scan.markup_at(@rest, 0) is :comment {
-    comment = @advance(scan.comment(@rest, 0).end)
-    if not comment.starts_with("<!--") { @namespaces.read_entity(comment) }
-  } else {
-    @add_text(html.unescape(@advance(1 + @rest.bytes[1..].find_or_end('<'))))
-  }
-}
-
-// Unlike HTML's names, XML's may begin with an underscore or a letter of any alphabet.
-fn opens_tag(text: Str, opening: Str) -> Bool {
-  text.strip_prefix(opening)?.get(0) is some(first)
-    and (first.is_letter() or first == '_' or first >= 0x80)
-}
-
-// Returns the text that it has passed.
-fn Reader.advance(edit self, size: Size) -> Text {
-  passed = copy @rest[..size]
-  @rest = @rest[size..]
-  passed
-}
+fn Reader.is_in_svg(self) -> Bool { @open_svgs > 0 }
 
 fn Reader.add_text(edit self, text: Str) {
   if @parent is some(at) { @nodes[at].text.add(text) }
 }
 
-// Its names keep their case, since that tells prefixes apart.
-data WrittenTag { name: Text, attributes: List<(Text, Text)>, is_self_closing: Bool }
-
-// Returns none if the file ends inside the tag.
-fn Reader.read_tag(edit self, opening: Str) -> WrittenTag? {
-  source = replace(edit @rest, "").trim_prefix(opening)
-  var at = try source.find_in(name_ends), attributes = List<(Text, Text)>()
-  name = source[..at]
-  loop {
-    start = source.skip(at, separators)
-    if (try source.get(start)) == '>' {
-      @rest = source[start + 1..]
-      return WrittenTag { name, attributes, is_self_closing: source[at..start].ends_with("/") }
-    }
-
-    (found, end) = scan.attribute(source, start)
-    value = html.unescape_attribute(source[found.value_start..found.value_end])
-    attributes.push((source[found.name_start..found.name_end], value))
-    at = end
-  }
-}
-
 fn Reader.start(edit self, take written: WrittenTag) {
   prefixes = @namespaces.bind(written.attributes)
   written_name = written.name.lower_ascii()
-  if @open_svgs <= 0 and written_name == "svg" { @root_namespace = copy @namespaces.of("") }
+  if not @is_in_svg() and written_name == "svg" { @root_namespace = copy @namespaces.of("") }
 
   var tag = Tag {
     name: @meaning_of(written.name),
@@ -132,7 +88,9 @@ fn Reader.start(edit self, take written: WrittenTag) {
   if local_name(written_name) == "svg" { @open_svgs += 1 }
   @scopes.push(Scope { written_name, prefixes, place: place_inside(tag) })
   @scope_counts.increment(written_name)
-  if tag.place is not :drawing and holds_only_text(tag.name) { @read_only_text(written_name) }
+  if tag.place is not :drawing and holds_only_text(tag.name) {
+    @add_text(@tokens.read_only_text(written_name, @is_in_svg()))
+  }
 }
 
 // In a file that isn't well formed, an end tag may match an outer element or none. It always goes
@@ -162,16 +120,6 @@ fn Reader.meaning_of(self, written_name: Str) -> Text {
   if is_svg or (namespace == html_namespace and holds_only_text(name)) { name } else { "" }
 }
 
-fn Reader.read_only_text(edit self, name: Str) {
-  size = if @open_svgs > 0 {
-    xml_content_size(@rest, name)
-  } else {
-    scan.raw_text_end(@rest, 0, name)
-  }
-
-  @add_text(@advance(size))
-}
-
 fn place_inside(tag: Tag) -> Place {
   if tag.name == "svg" { return :drawing }
   match tag.place {
@@ -184,31 +132,4 @@ fn place_inside(tag: Tag) -> Place {
 // In HTML, what looks like a tag inside one of these isn't one.
 fn holds_only_text(name: Str) -> Bool {
   name is "script" | "style" | "title" | "textarea" | "xmp" | "iframe" | "noembed" | "noframes"
-}
-
-// Returns where an element's own end tag is, past any in a comment, CDATA or a nested element.
-fn xml_content_size(content: Str, name: Str) -> Size {
-  var rest = content, depth = 0
-  while rest.cut('<').1 is some(markup) {
-    at = content.size - markup.size - 1
-    rest = markup
-    if markup.strip_prefix("!--") is some(comment) {
-      rest = comment.cut_text("-->").1 else ""
-    } else if markup.strip_prefix("![CDATA[") is some(section) {
-      rest = section.cut_text("]]>").1 else ""
-    } else if markup.starts_with("/") and starts_with_name(markup[1..], name) {
-      if depth == 0 { return at }
-      depth -= 1
-    } else if starts_with_name(markup, name) and not scan.is_self_closing(markup) {
-      depth += 1
-    }
-  }
-
-  content.size
-}
-
-fn starts_with_name(tag: Str, name: Str) -> Bool {
-  tag.get(name.size) is some(next)
-    and name_ends.has(next)
-    and tag[..name.size].equals_no_case_ascii(name)
 }

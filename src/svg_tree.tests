@@ -82,3 +82,11 @@ test "an SVG in a web page is read, though the page isn't XML" {
   )
   expect only_path(page).text == triangle
 }
+
+test "a comment ends as HTML's does, but as XML's does inside an SVG's text-only element" {
+  (comment, path) = (each("<!-->", "<!-- a --!>"), "<path d='{triangle}'/>")
+  expect only_path("<svg>{comment}{path}</svg>").text == triangle
+
+  script = "<script>{comment}</script>{path}--></script>"
+  expect only_path("<svg><foreignObject>{script}</foreignObject></svg>") fails Problem.not_one_path
+}
