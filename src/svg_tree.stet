@@ -49,16 +49,22 @@ pub fn read(source: Str) -> List<Node>? {
   if reader.is_in_svg() { none } else { take reader.nodes }
 }
 
-// What an open element sets for its contents.
-data Scope { written_name: Text, prefixes: List<Text>, place: Place }
-
+// In a well-formed file, `parent`, `scopes` and `open_svgs` would all follow from one stack of open
+// elements. But an end tag may be missing or stray, and each of the three then needs its own rule.
 type Reader {
   tokens: Tokens,
   nodes: List<Node> = [],
+
+  // The element that the next one is inside. Any end tag goes up by one, whatever its name.
   parent: Size? = none,
+
+  // An end tag ends these by its name, or else a <br> that's left open would keep HTML's namespace
+  // and layout in force after its <foreignObject>.
+  scopes: Scopes = Scopes {},
+
+  // Only <svg> tags change this, so no other end tag can make a file that's cut short seem whole.
   open_svgs: Int = 0,
-  scopes: List<Scope> = [],
-  scope_counts: Map<Text, Int> = Map(),  // by name, so that a stray end tag needs no search
+
   namespaces: Namespaces = Namespaces.new(),
   root_namespace: Text = "",  // that of the outermost <svg>, if it has no prefix
 }
@@ -77,7 +83,7 @@ fn Reader.start(edit self, take written: WrittenTag) {
   var tag = Tag {
     name: @meaning_of(written.name),
     attributes: take written.attributes,
-    place: @scopes.last()?.place else :window,
+    place: @scopes.place(),
   }
 
   for edit attribute in tag.attributes { attribute.0 = attribute.0.lower_ascii() }
@@ -85,27 +91,18 @@ fn Reader.start(edit self, take written: WrittenTag) {
   if written.is_self_closing { return @namespaces.unbind(prefixes) }
 
   @parent = @nodes.size - 1
+  @scopes.enter(Scope { written_name, prefixes, place: place_inside(tag) })
   if local_name(written_name) == "svg" { @open_svgs += 1 }
-  @scopes.push(Scope { written_name, prefixes, place: place_inside(tag) })
-  @scope_counts.increment(written_name)
+
   if tag.place is not :drawing and holds_only_text(tag.name) {
     @add_text(@tokens.read_only_text(written_name, @is_in_svg()))
   }
 }
 
-// In a file that isn't well formed, an end tag may match an outer element or none. It always goes
-// up one parent, but it ends the scopes that it matches, or a <br> would keep HTML's in force.
 fn Reader.end(edit self, name: Str) {
-  if local_name(name) == "svg" { @open_svgs -= 1 }
   if @parent is some(at) { @parent = @nodes[at].parent }
-
-  written_name = name.lower_ascii()
-  if (@scope_counts.get(written_name) else 0) == 0 { return }
-  while @scopes.pop() is some(scope) {
-    @namespaces.unbind(scope.prefixes)
-    @scope_counts.get_or_insert(scope.written_name, 0) -= 1
-    if scope.written_name == written_name { return }
-  }
+  @scopes.leave(name.lower_ascii(), edit @namespaces)
+  if local_name(name) == "svg" { @open_svgs -= 1 }
 }
 
 fn local_name(name: Str) -> Text { (name.cut(':').1 else name).lower_ascii() }
@@ -132,4 +129,29 @@ fn place_inside(tag: Tag) -> Place {
 // In HTML, what looks like a tag inside one of these isn't one.
 fn holds_only_text(name: Str) -> Bool {
   name is "script" | "style" | "title" | "textarea" | "xmp" | "iframe" | "noembed" | "noframes"
+}
+
+// What an open element sets for its contents.
+data Scope { written_name: Text, prefixes: List<Text>, place: Place }
+
+type Scopes {
+  open: List<Scope> = [],
+  counts: Map<Text, Int> = Map(),  // by name, so that a stray end tag needs no search
+}
+
+fn Scopes.place(self) -> Place { @open.last()?.place else :window }
+
+fn Scopes.enter(edit self, take scope: Scope) {
+  @counts.increment(scope.written_name)
+  @open.push(scope)
+}
+
+// Ends the innermost scope of this name, if there is one, and any that are still open inside it.
+fn Scopes.leave(edit self, written_name: Str, edit namespaces: Namespaces) {
+  if (@counts.get(written_name) else 0) == 0 { return }
+  while @open.pop() is some(scope) {
+    namespaces.unbind(scope.prefixes)
+    @counts.get_or_insert(scope.written_name, 0) -= 1
+    if scope.written_name == written_name { return }
+  }
 }
