@@ -53,16 +53,10 @@ pub fn Collage.fixed(self) -> [Placement] { @placements[..@fixed_count] }
 
 pub fn Collage.score(self) -> Int { @coverage.score() }
 
-// If this copy has a twin, returns its index, and where it has to go when the copy is moved.
-fn Collage.twin_move(self, index: Size, proposed: Placement) -> (Size, Placement)? {
-  other = try @twins.get(index)
-  (other, symmetry.twin_of(proposed) else panic("a guess is near the frame"))
-}
-
 // The footprints that there would be if a copy were moved, along with any twin.
 spec fn Collage.footprints_after(self, index: Size, proposed: Placement) -> [Footprint] {
   moved = @footprints.with_item_at(index, @grid.footprint(proposed))
-  (other, twin) = @twin_move(index, proposed) else return moved
+  (some(other), some(twin)) = (@twins.get(index), symmetry.twin_of(proposed)) else return moved
   moved.with_item_at(other, @grid.footprint(twin))
 }
 
@@ -84,22 +78,51 @@ pub fn Collage.adjust(edit self, index: Int, proposed: Placement) -> ignorable B
   claim result
     == (coverage.count((old self).footprints_after(index, proposed)).score() > (old self).score())
 
-  twin_move = @twin_move(index, proposed)
-  before = replace(edit @footprints[index], @grid.footprint(proposed))
-  var twin_before: (Size, Footprint)? = none
-  if twin_move is some((other, twin)) {
-    twin_before = (other, replace(edit @footprints[other], @grid.footprint(twin)))
-  }
-
+  var moves = @moves_for(index, proposed)
+  swap_footprints(edit moves, edit @footprints)
   counted = coverage.count(@footprints)
   if counted.score() <= @coverage.score() {
-    @footprints[index] = before
-    if twin_before is some((other, footprint)) { @footprints[other] = footprint }
+    swap_footprints(edit moves, edit @footprints)
     return false
   }
 
-  @placements[index] = proposed
-  if twin_move is some((other, twin)) { @placements[other] = twin }
+  for move in moves { @placements[move.index] = move.placed }
   @coverage = counted
   true
+}
+
+// Another place for the copy with this index, and its footprint there.
+data Move { index: Size, placed: Placement, footprint: Footprint }
+
+// A copy's twin moves with it, to the mirror image of its new place.
+fn Collage.moves_for(self, index: Size, proposed: Placement) -> List<Move> {
+  own = @move_of(index, proposed)
+  other = @twins.get(index) else return [own]
+  image = symmetry.twin_of(proposed) else panic("a pair only moves where both twins can be placed")
+  [own, @move_of(other, image)]
+}
+
+fn Collage.move_of(self, index: Size, placed: Placement) -> Move {
+  Move { index, placed, footprint: @grid.footprint(placed) }
+}
+
+// Each move keeps the footprint that it replaces, so a second call undoes the first.
+fn swap_footprints(edit moves: [Move], edit footprints: [Footprint]) {
+  proved require moves.all(move => move.index < footprints.size)
+  proved require moves.size == 1 or (moves is [own, twin] and own.index != twin.index)
+  claim every at, move in old moves {
+    identical(moves[at], Move { ..move, footprint: (old footprints)[move.index] })
+  }
+
+  claim identical(footprints, with_moves(old footprints, old moves))
+
+  for edit move in moves { swap(edit move.footprint, edit footprints[move.index]) }
+}
+
+// The footprints after a copy's move, and its twin's if there is one.
+spec fn with_moves(footprints: [Footprint], moves: [Move]) -> [Footprint] {
+  own = moves.get(0) else return footprints
+  moved = footprints.with_item_at(own.index, own.footprint)
+  twin = moves.get(1) else return moved
+  moved.with_item_at(twin.index, twin.footprint)
 }
