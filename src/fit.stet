@@ -7,12 +7,19 @@ import ./placement { Placement, Point, Scale }
 import ./proposals { Proposer }
 import ./symmetry { Twins }
 
-// A climb never goes downhill, so it can get stuck. It takes many to find a good peak.
-const climbs = 24
+// How a climb makes its first guess. Only a symmetric one aims for a count of middle copies.
+data Opening { layout: Layout, middle_count: Size }
+type Layout = frond | scatter
 
-// How many middle copies the symmetric climbs start with, for each kind of first guess. A leaf
-// usually does best with one or two.
+// A leaf usually does best with one or two middle copies.
 const middle_counts: [Size] = [0, 0, 1, 1, 1, 1, 2, 2, 2, 3, 4, 6]
+
+// A climb never goes downhill, so it can get stuck. It takes many to find a good peak, so there's
+// one for each layout with each of those counts. A climb's number is its index here.
+const openings: List<Opening> =
+  middle_counts.flat_map(middle_count => Layout.all.map(layout => Opening { layout, middle_count }))
+
+const climbs = openings.size
 
 pub type Copies = Int where 1 <= it <= 1 << 56  // This is a Size, without 0.
 
@@ -36,8 +43,21 @@ fn Request.free_count(self) -> Size { @copies - @fixed.size }
 // How many pairs are among this climb's free copies. An odd one out is one more middle copy.
 fn Request.pair_count(self, number: Int) -> Size {
   if @mode is not :symmetric { return 0 }
-  middle_count = middle_counts[(number / 2).floor_mod(middle_counts.size)] % (@free_count() + 1)
+  middle_count = openings[number].middle_count % (@free_count() + 1)
   (@free_count() - middle_count) / 2
+}
+
+// Returns the copies that this climb adjusts in each round. The single ones come first, and then
+// the first copy of each pair, which takes its twin with it.
+fn Request.leaders(self, number: Int) -> List<Size> {
+  claim result.size == @free_count() - @pair_count(number)
+  claim result.all(index => @fixed.size <= index < @copies)
+
+  pair_count = @pair_count(number)
+  first_pair = @copies - 2 * pair_count
+  singles: List<Size> = List.filled_by(first_pair - @fixed.size, single => @fixed.size + single)
+  pairs: List<Size> = List.filled_by(pair_count, pair => first_pair + 2 * pair)
+  singles + pairs
 }
 
 // Whether the fixed copies have been paired off, if the mode calls for that.
@@ -131,18 +151,15 @@ fn climb(grid: Grid, request: Request, proposer: Proposer, number: Int) -> Colla
 
   var (collage, rng) = first_guess(grid, request, proposer, number)
   spec start = collage
-  try_count = request.free_count() - request.pair_count(number)
-  single_count = try_count - request.pair_count(number)
+  leaders = request.leaders(number)
   for round in 0..request.rounds {
-    invariant Collage.adjust.calls.size == round * try_count
+    invariant Collage.adjust.calls.size == round * leaders.size
     invariant request.is_met_by(collage) and is_uphill_from(start, collage)
 
-    for tried in 0..try_count {
-      invariant Collage.adjust.calls.size == round * try_count + tried
+    for tried, index in leaders {
+      invariant Collage.adjust.calls.size == round * leaders.size + tried
       invariant request.is_met_by(collage) and is_uphill_from(start, collage)
 
-      // The pairs come last, and the first copy of each moves the second with it.
-      index = request.fixed.size + tried + max(tried - single_count, 0)
       proposed = propose(request, proposer, collage, index, edit rng)
       spec before = collage
       collage.adjust(index, proposed)
@@ -217,10 +234,9 @@ fn first_guess(grid: Grid, request: Request, proposer: Proposer, number: Int) ->
   claim request.is_met_by(result.0) and identical(result.0.grid, grid)
 
   var rng = random.stream(request.seed, number)
-  guesses = if number % 2 == 0 {
-    proposer.frond(request.free_count(), edit rng)
-  } else {
-    proposer.scatter(request.free_count(), edit rng)
+  guesses = match openings[number].layout {
+    :frond => proposer.frond(request.free_count(), edit rng)
+    :scatter => proposer.scatter(request.free_count(), edit rng)
   }
 
   free = match request.mode {

@@ -94,7 +94,7 @@ fn Proposer.anywhere(self, scale: F64, edit rng: Rng) -> Placement {
   center = rng.choice(@cells) else panic("a grid has at least one cell")
   outward = space.signed_angle_between(@centroid - @foot, center - @foot).to_degrees()
   turn = outward + 40.0 * rng.normal()
-  @centered(center, turn, scale, is_mirrored: false)
+  @with_centroid_at(center, turn, scale, is_mirrored: false)
 }
 
 // Moves, turns and scales a copy by anything from a hair to a leap.
@@ -103,11 +103,22 @@ pub fn Proposer.near(self, placed: Placement, edit rng: Rng) -> Placement {
   shift = vec2(rng.normal(), rng.normal()) * 8.0 * boldness
   turn = F64(placed.turn) + 25.0 * boldness * rng.normal()
   scale = F64(placed.scale) * (0.25 * boldness * rng.normal()).exp()
-  @centered(placed.transform(@foot).apply(@centroid) + shift, turn, scale, placed.is_mirrored)
+  @with_centroid_at(
+    placed.transform(@foot).apply(@centroid) + shift,
+    turn,
+    scale,
+    placed.is_mirrored,
+  )
 }
 
 // Places a copy by its centroid, since turning about that disturbs the fewest cells.
-fn Proposer.centered(self, center: Point, turn: F64, scale: F64, is_mirrored: Bool) -> Placement {
+fn Proposer.with_centroid_at(
+  self,
+  center: Point,
+  turn: F64,
+  scale: F64,
+  is_mirrored: Bool,
+) -> Placement {
   to_foot = flip_if(is_mirrored, @foot - @centroid).rotate(space.direction_from_degrees(turn))
   Placement { ..@rounded(center + to_foot * @allowed(scale), turn, scale), is_mirrored }
 }
