@@ -5,6 +5,7 @@ import markup
 import vectors { vec2 }
 import xxh
 import ./drawing { Drawing, Stamp, ink, paper, wash_edge }
+import ./fill_rule { FillRule }
 import ./outline { Outline, frame_size }
 import ./placement { Point, Transform }
 
@@ -26,12 +27,9 @@ pub data Plate { width: Millimeters, height: Millimeters, page: Text }
 const plate_ornament_size = 100.0
 const plate_margin = 2.0
 
-// The id of the outline's definition. The hash is an Int, since Html takes no text in a link.
-type OutlineId = plain | hashed(Int)
-
-fn OutlineId.text(self) -> Text {
-  if self is :hashed(hash) { "outline-{hash}" } else { "outline" }
-}
+// Each shape links to the outline's definition, whose id is what follows the #. It's a Url, since
+// Html takes no text in a link.
+const picture_link: Url = "#outline"
 
 pub fn write(outline: Outline, picture: Drawing) -> Text {
   view = ornament_panel.view_of(outline, picture.washes + picture.leaves)
@@ -39,10 +37,10 @@ pub fn write(outline: Outline, picture: Drawing) -> Text {
     <svg xmlns="http://www.w3.org/2000/svg" xmlns:xlink="http://www.w3.org/1999/xlink"
       width="1400" height="900" viewBox="0 0 1400 900" stroke-linejoin="round">
     <title>A collage, and the ornament that grows from it</title>
-    <defs>{definition(outline, :plain)}</defs>
+    <defs>{definition(outline, picture_link)}</defs>
     <rect width="1400" height="900" fill="{hex(paper)}"/>
     {collage_group(outline, picture)}
-    {ornament_group(picture, matrix(view), :plain)}
+    {ornament_group(picture, matrix(view), picture_link)}
     </svg>
 
     """
@@ -60,13 +58,13 @@ pub fn write_plate(outline: Outline, picture: Drawing) -> Plate {
 
   // The zoom keeps all its digits. Rounding it would push a far-flung copy off the page.
   view = "matrix({zoom},0,0,{zoom},{point_text(margin - low * zoom)})"
-  id = plate_outline_id(outline)
+  link = plate_link(outline)
   page: Html = """
     <svg xmlns="http://www.w3.org/2000/svg" xmlns:xlink="http://www.w3.org/1999/xlink"
       width="{across}mm" height="{down}mm" viewBox="0 0 {across} {down}" stroke-linejoin="round">
     <title>An ornament</title>
-    <defs>{definition(outline, id)}</defs>
-    {ornament_group(picture, view, id)}
+    <defs>{definition(outline, link)}</defs>
+    {ornament_group(picture, view, link)}
     </svg>
 
     """
@@ -74,9 +72,9 @@ pub fn write_plate(outline: Outline, picture: Drawing) -> Plate {
 }
 
 // Plates may be pasted into one page, where a link leads to the first element with its id. So the
-// id is a hash of the definition, and two plates share one only if either's shape will do.
-fn plate_outline_id(outline: Outline) -> OutlineId {
-  :hashed(Int(xxh.xxh64(definition(outline, :plain).xml()) >> 1))
+// id has a hash of the definition, and two plates share one only if either's shape will do.
+fn plate_link(outline: Outline) -> Url {
+  "#outline-{Int(xxh.xxh64(definition(outline, picture_link).xml()) >> 1)}"
 }
 
 fn millimeters(length: F64) -> Millimeters {
@@ -84,11 +82,10 @@ fn millimeters(length: F64) -> Millimeters {
 }
 
 // The fill rule goes on the path itself, so that every shape has it, even in another drawing.
-fn definition(outline: Outline, id: OutlineId) -> Html {
-  match outline.fill_rule {
-    :nonzero => "<path id=\"{id.text()}\" d=\"{path_text(outline)}\"/>"
-    :evenodd => "<path id=\"{id.text()}\" fill-rule=\"evenodd\" d=\"{path_text(outline)}\"/>"
-  }
+fn definition(outline: Outline, link: Url) -> Html {
+  // The default rule's attribute is left out.
+  rule: FillRule? = if outline.fill_rule is :nonzero { none } else { outline.fill_rule }
+  "<path id=\"{link.trim_prefix("#")}\" fill-rule=\"{rule}\" d=\"{path_text(outline)}\"/>"
 }
 
 fn collage_group(outline: Outline, picture: Drawing) -> Html {
@@ -96,21 +93,21 @@ fn collage_group(outline: Outline, picture: Drawing) -> Html {
     <g id="collage" transform="{matrix(collage_panel.view_of(outline, picture.copies))}"
       font-family="Georgia, serif" font-size="3" text-anchor="middle" fill="{hex(ink)}">
     <g stroke="{hex(ink)}" stroke-width="0.3">
-    {uses_of([picture.silhouette], :plain)}<g fill-opacity="0.65">
-    {uses_of(picture.copies, :plain)}</g></g>
+    {uses_of([picture.silhouette], picture_link)}<g fill-opacity="0.65">
+    {uses_of(picture.copies, picture_link)}</g></g>
     {ruler()}
     {foot_labels(outline, picture.copies)}</g>
     """
 }
 
 // A rim of paper round each leaf keeps it apart from those that it overlaps.
-fn ornament_group(picture: Drawing, view: Str, id: OutlineId) -> Html {
+fn ornament_group(picture: Drawing, view: Str, link: Url) -> Html {
   """
     <g id="ornament" transform="{view}">
     <g id="washes" stroke="{hex(wash_edge)}" stroke-width="0.2">
-    {uses_of(picture.washes, id)}</g>
+    {uses_of(picture.washes, link)}</g>
     <g id="leaves" stroke="{hex(paper)}" stroke-width="4" paint-order="stroke">
-    {uses_of(picture.leaves, id)}</g></g>
+    {uses_of(picture.leaves, link)}</g></g>
     """
 }
 
@@ -151,16 +148,11 @@ spec fn is_beyond(bounds: Bounds, point: Point) -> Bool {
     or point.y > bounds.high.y
 }
 
-fn uses_of(stamps: [Stamp], id: OutlineId) -> Html {
+fn uses_of(stamps: [Stamp], link: Url) -> Html {
   var elements: Html = ""
   for stamp in stamps {
     (transform, fill) = (matrix(stamp.transform), hex(stamp.color))
-    elements.add(match id {
-      :plain => "<use xlink:href=\"#outline\" transform=\"{transform}\" fill=\"{fill}\"/>\n"
-      :hashed(hash) => {
-        "<use xlink:href=\"#outline-{hash}\" transform=\"{transform}\" fill=\"{fill}\"/>\n"
-      }
-    })
+    elements.add("<use xlink:href=\"{link}\" transform=\"{transform}\" fill=\"{fill}\"/>\n")
   }
 
   elements
@@ -196,14 +188,17 @@ fn path_text(outline: Outline) -> Text {
   outline.rings.map(ring => "M{ring.map(point_text).join(" ")}Z").join("")
 }
 
-fn point_text(point: Point) -> Text { "{number(point.x, 3)},{number(point.y, 3)}" }
+fn point_text(point: Point) -> Text { "{position(point.x)},{position(point.y)}" }
 
+// This runs for every shape, so it makes its text in one piece.
 fn matrix(transform: Transform) -> Text {
   axis = transform.axis
   across = if transform.is_mirrored { -axis } else { axis }
-  linear = [across.x, across.y, -axis.y, axis.x].map(entry => number(entry, 6)).join(",")
-  "matrix({linear},{point_text(transform.origin)})"
+  (a, b, c, d) = (number(across.x, 6), number(across.y, 6), number(-axis.y, 6), number(axis.x, 6))
+  "matrix({a},{b},{c},{d},{position(transform.origin.x)},{position(transform.origin.y)})"
 }
+
+fn position(coordinate: F64) -> Text { number(coordinate, 3) }
 
 fn number(value: F64, places: Int) -> Text {
   text = value.to_fixed(places).without_trailing_zeros()

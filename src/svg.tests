@@ -1,4 +1,3 @@
-import ./fill_rule
 import ./samples { placement_of }
 import ./svg_reader { Label, Page, check_plate, is_near, linked_shapes, read_page }
 
@@ -42,7 +41,7 @@ test "a shape is filled with its own color" {
     color,
   })
 
-  expect uses_of(stamps, :plain).xml().lines() is [first, second]
+  expect uses_of(stamps, picture_link).xml().lines() is [first, second]
     and first.contains(`fill="#010203"`)
     and second.contains(`fill="#fa0010"`)
 }
@@ -147,7 +146,7 @@ test "a viewer can follow a plate's links to its outline" {
 }
 
 // There are so few of these that they often match, or differ only in a corner or the fill rule.
-data Sketch { has_long_stalk: Bool, has_wide_hole: Bool, fill_rule: fill_rule.FillRule }
+data Sketch { has_long_stalk: Bool, has_wide_hole: Bool, fill_rule: FillRule }
 
 fn Sketch.outline(self) -> Outline {
   stalk = if @has_long_stalk { "10.001" } else { "10" }
