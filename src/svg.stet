@@ -9,6 +9,11 @@ import ./fill_rule { FillRule }
 import ./outline { Outline, frame_size }
 import ./placement { Point, Transform }
 
+// The page's own coordinates are in its unit, which is empty for pixels.
+data PageSize { width: Str, height: Str, unit: Str }
+
+const picture_page = PageSize { width: "1400", height: "900", unit: "" }
+
 // A square on the page.
 data Panel { center: Point, size: F64 }
 
@@ -33,17 +38,16 @@ const picture_link: Url = "#outline"
 
 pub fn write(outline: Outline, picture: Drawing) -> Text {
   view = ornament_panel.view_of(outline, picture.washes + picture.leaves)
-  page: Html = """
-    <svg xmlns="http://www.w3.org/2000/svg" xmlns:xlink="http://www.w3.org/1999/xlink"
-      width="1400" height="900" viewBox="0 0 1400 900" stroke-linejoin="round">
-    <title>A collage, and the ornament that grows from it</title>
-    <defs>{definition(outline, picture_link)}</defs>
-    <rect width="1400" height="900" fill="{hex(paper)}"/>
-    {collage_group(outline, picture)}
-    {ornament_group(picture, matrix(view), picture_link)}
-    </svg>
-
-    """
+  page = root(
+    picture_page,
+    "A collage, and the ornament that grows from it",
+    definition(outline, picture_link),
+    [
+      paper_sheet(),
+      collage_group(outline, picture),
+      ornament_group(picture, matrix(view), picture_link),
+    ],
+  )
   page.xml()
 }
 
@@ -59,16 +63,26 @@ pub fn write_plate(outline: Outline, picture: Drawing) -> Plate {
   // The zoom keeps all its digits. Rounding it would push a far-flung copy off the page.
   view = "matrix({zoom},0,0,{zoom},{point_text(margin - low * zoom)})"
   link = plate_link(outline)
-  page: Html = """
+  page = root(
+    PageSize { width: across, height: down, unit: "mm" },
+    "An ornament",
+    definition(outline, link),
+    [ornament_group(picture, view, link)],
+  )
+  Plate { width, height, page: page.xml() }
+}
+
+// Returns a file's <svg> element, whose layers are given back to front.
+fn root(size: PageSize, title: Str, definitions: Html, layers: [Html]) -> Html {
+  PageSize { width, height, unit } = size
+  """
     <svg xmlns="http://www.w3.org/2000/svg" xmlns:xlink="http://www.w3.org/1999/xlink"
-      width="{across}mm" height="{down}mm" viewBox="0 0 {across} {down}" stroke-linejoin="round">
-    <title>An ornament</title>
-    <defs>{definition(outline, link)}</defs>
-    {ornament_group(picture, view, link)}
-    </svg>
+      width="{width}{unit}" height="{height}{unit}" viewBox="0 0 {width} {height}" stroke-linejoin="round">
+    <title>{title}</title>
+    <defs>{definitions}</defs>
+    {layers}</svg>
 
     """
-  Plate { width, height, page: page.xml() }
 }
 
 // Plates may be pasted into one page, where a link leads to the first element with its id. So the
@@ -88,6 +102,11 @@ fn definition(outline: Outline, link: Url) -> Html {
   "<path id=\"{link.trim_prefix("#")}\" fill-rule=\"{rule}\" d=\"{path_text(outline)}\"/>"
 }
 
+fn paper_sheet() -> Html {
+  PageSize { width, height, .. } = picture_page
+  "<rect width=\"{width}\" height=\"{height}\" fill=\"{hex(paper)}\"/>\n"
+}
+
 fn collage_group(outline: Outline, picture: Drawing) -> Html {
   """
     <g id="collage" transform="{matrix(collage_panel.view_of(outline, picture.copies))}"
@@ -97,6 +116,7 @@ fn collage_group(outline: Outline, picture: Drawing) -> Html {
     {uses_of(picture.copies, picture_link)}</g></g>
     {ruler()}
     {foot_labels(outline, picture.copies)}</g>
+
     """
 }
 
@@ -108,6 +128,7 @@ fn ornament_group(picture: Drawing, view: Str, link: Url) -> Html {
     {uses_of(picture.washes, link)}</g>
     <g id="leaves" stroke="{hex(paper)}" stroke-width="4" paint-order="stroke">
     {uses_of(picture.leaves, link)}</g></g>
+
     """
 }
 
