@@ -45,24 +45,23 @@ fn flatten(subpaths: [List<Curve>]) -> List<List<Point>> {
     [curve.start, curve.first_handle, curve.second_handle, curve.end]
   }))
 
-  size = bounds_of(controls).size
+  size = square_around(controls).size
   subpaths.map(
     subpath => [subpath[0].start] + subpath.flat_map(curve => curve.flatten(size * tolerance))
   )
 }
 
 fn fit_to_frame(rings: [List<Point>], fill_rule: FillRule) -> Outline {
-  bounds = bounds_of(rings.join([]))
-  zoom = frame_size / bounds.size
+  square = square_around(rings.join([]))
+  zoom = frame_size / square.size
   middle = vec2(frame_size, frame_size) / 2.0
-  fitted = rings.map(ring => ring.map(point => middle + (point - bounds.center) * zoom))
+  fitted = rings.map(ring => ring.map(point => middle + (point - square.center) * zoom))
   Outline { rings: fitted, fill_rule }
 }
 
-// A square.
-data Bounds { center: Point, size: F64 }
+data Square { center: Point, size: F64 }
 
-fn bounds_of(points: [Point]) -> Bounds {
+fn square_around(points: [Point]) -> Square {
   // Lengths are squared on the way to the frame, and those squares have to fit in a float.
   if not points.all(point => point.x.abs() < 1e150 and point.y.abs() < 1e150) {
     fail Problem.out_of_range
@@ -75,5 +74,5 @@ fn bounds_of(points: [Point]) -> Bounds {
   size = (high - low).max_abs_component()
   if size == 0.0 { fail Problem.empty }
   if size < 1e-150 { fail Problem.out_of_range }
-  Bounds { center: low.mix(high, 0.5), size }
+  Square { center: low.mix(high, 0.5), size }
 }

@@ -20,8 +20,8 @@ data Panel { center: Point, size: F64 }
 const collage_panel = Panel { center: vec2(290.0, 450.0), size: 420.0 }
 const ornament_panel = Panel { center: vec2(960.0, 450.0), size: 800.0 }
 
-// An upright rectangle.
-data Bounds { low: Point, high: Point }
+// Its sides are upright and level.
+data Rectangle { low: Point, high: Point }
 
 pub type Millimeters = Decimal(6)
 
@@ -53,7 +53,7 @@ pub fn write(outline: Outline, picture: Drawing) -> Text {
 
 // The page is cropped to the ornament, and one of its units is a millimeter.
 pub fn write_plate(outline: Outline, picture: Drawing) -> Plate {
-  Bounds { low, high } = bounds_of(outline, picture.washes + picture.leaves)
+  Rectangle { low, high } = rectangle_around(outline, picture.washes + picture.leaves)
   zoom = plate_ornament_size / (high - low).max_abs_component()
   margin = vec2(plate_margin, plate_margin)
   size = (high - low) * zoom + margin * 2.0
@@ -134,14 +134,15 @@ fn ornament_group(picture: Drawing, view: Str, link: Url) -> Html {
 
 // Fits the frame to the panel, along with whatever these stamps spill beyond it.
 fn Panel.view_of(self, outline: Outline, stamps: [Stamp]) -> Transform {
-  bounds = bounds_of(outline, stamps)
-  (low, high) = (bounds.low.min(vec2(0.0, 0.0)), bounds.high.max(vec2(frame_size, frame_size)))
+  rectangle = rectangle_around(outline, stamps)
+  (low, high) =
+    (rectangle.low.min(vec2(0.0, 0.0)), rectangle.high.max(vec2(frame_size, frame_size)))
   zoom = @size / (high - low).max_abs_component()
   Transform { origin: @center - low.mix(high, 0.5) * zoom, axis: vec2(zoom, 0.0) }
 }
 
 // The smallest rectangle that holds each stamp's outline, without its rim.
-fn bounds_of(outline: Outline, stamps: [Stamp]) -> Bounds {
+fn rectangle_around(outline: Outline, stamps: [Stamp]) -> Rectangle {
   claim every stamp in stamps {
     every ring in outline.rings {
       every corner in ring { not is_beyond(result, stamp.transform.apply(corner)) }
@@ -159,14 +160,14 @@ fn bounds_of(outline: Outline, stamps: [Stamp]) -> Bounds {
     }
   }
 
-  Bounds { low, high }
+  Rectangle { low, high }
 }
 
-spec fn is_beyond(bounds: Bounds, point: Point) -> Bool {
-  point.x < bounds.low.x
-    or point.x > bounds.high.x
-    or point.y < bounds.low.y
-    or point.y > bounds.high.y
+spec fn is_beyond(rectangle: Rectangle, point: Point) -> Bool {
+  point.x < rectangle.low.x
+    or point.x > rectangle.high.x
+    or point.y < rectangle.low.y
+    or point.y > rectangle.high.y
 }
 
 fn uses_of(stamps: [Stamp], link: Url) -> Html {
