@@ -9,6 +9,7 @@ import ./drawing { Drawing }
 import ./fit { Copies }
 import ./outline
 import ./placement { Placement, Point, Scale }
+import ./report
 import ./svg
 import ./symmetry
 
@@ -93,21 +94,6 @@ fn design(grid: Grid, options: Options) -> (Collage, Drawing) {
   (found, picture)
 }
 
-// Each placement is written as --fix takes it.
-fn report(found: Collage, picture: Drawing) -> Text {
-  var text = ""
-  for at, placed in found.placements {
-    text.add("copy {at + 1}: {placed}{if at < found.fixed_count { " (fixed)" } else { "" }}")
-    if found.twins.get(at) is some(other) and other < at { text.add(" (twin of {other + 1})") }
-    text.add("\n")
-  }
-
-  counted = found.coverage
-  text.add("score {counted.score()}: {counted.covered} of {found.grid.area()} cells covered, ")
-  text.add("less {counted.spill} of spill and {counted.overlap} of overlap\n")
-  text + "{picture.shape_count()} shapes drawn"
-}
-
 fn standard_output() -> Path { "/dev/stdout" }
 
 // An outline may be typed at the terminal that shows the picture. And if the system won't say where
@@ -142,12 +128,6 @@ fn save_plate(path: Path, plate: svg.Plate, options: Options) {
   }
 
   io.save(path, plate.page)
-}
-
-type Rounded = Decimal(1)
-
-fn rounded(length: svg.Millimeters) -> Rounded {
-  Rounded.from_decimal(length, :half_up) else panic("fewer places always fit")
 }
 
 // There's one way to write the picture, and one to save the plate.
@@ -221,14 +201,14 @@ fn main() -> u8 {
     return io.report(1, "ferns: couldn't write the picture: {e}")
   }
 
-  io.print_error(report(found, picture))
+  io.print_error(report.of_fit(found, picture))
   if options.plate is some(file) {
     plate = svg.write_plate(grid.outline, picture)
     save_plate(file.path(), plate, options) catch e {
       return io.report(1, "ferns: couldn't save the plate: {e}")
     }
 
-    io.print_error("plate {rounded(plate.width)}x{rounded(plate.height)} mm")
+    io.print_error(report.of_plate(plate))
   }
 
   0
