@@ -94,7 +94,32 @@ fn design(grid: Grid, options: Options) -> (Collage, Drawing) {
   (found, picture)
 }
 
-fn standard_output() -> Path { "/dev/stdout" }
+fn read_grid(file: Path) -> Grid {
+  text = io.read_text(file)
+  sketch = outline.parse(text) catch e { fail error.other(system.unquoted_line("{e}")) }
+  Grid.of(sketch) else fail error.other("the outline is too thin to hold any copies")
+}
+
+fn check_picture_spares_outline(options: Options) {
+  if options.out is some(out) and io.is_same_file(options.outline.path(), out.path()) {
+    fail error.other("--out would overwrite the outline")
+  }
+
+  if options.out is none and prints_into(options.outline.path()) {
+    fail error.other("printing would overwrite the outline")
+  }
+}
+
+// The picture has to be written first, since a name that doesn't exist yet can't be compared.
+fn check_plate_spares_outline_and_picture(plate: Path, options: Options) {
+  if io.is_same_file(options.outline.path(), plate) {
+    fail error.other("--plate would overwrite the outline")
+  }
+
+  if io.is_same_file(options.out?.path() else standard_output(), plate) {
+    fail error.other("--plate would replace the picture")
+  }
+}
 
 // An outline may be typed at the terminal that shows the picture. And if the system won't say where
 // the output leads, that's no reason not to print.
@@ -103,32 +128,7 @@ fn prints_into(file: Path) -> Bool {
   io.is_same_file(file, standard_output()) catch _ { false }
 }
 
-fn read_grid(options: Options) -> Grid {
-  if options.out is some(out) and io.is_same_file(options.outline.path(), out.path()) {
-    fail error.other("--out would overwrite the outline")
-  }
-
-  if options.out is none and prints_into(options.outline.path()) {
-    fail error.other("printing would overwrite the outline")
-  }
-
-  text = io.read_text(options.outline.path())
-  sketch = outline.parse(text) catch e { fail error.other(system.unquoted_line("{e}")) }
-  Grid.of(sketch) else fail error.other("the outline is too thin to hold any copies")
-}
-
-// The picture has to be written first, since a name that doesn't exist yet can't be compared.
-fn save_plate(path: Path, plate: svg.Plate, options: Options) {
-  if io.is_same_file(options.outline.path(), path) {
-    fail error.other("--plate would overwrite the outline")
-  }
-
-  if io.is_same_file(options.out?.path() else standard_output(), path) {
-    fail error.other("--plate would replace the picture")
-  }
-
-  io.save(path, plate.page)
-}
+fn standard_output() -> Path { "/dev/stdout" }
 
 // There's one way to write the picture, and one to save the plate.
 claim never uses files except [files.read, io.save_or_print, io.save]
@@ -194,7 +194,8 @@ pub proof fn plate_changes_no_design(grid: Grid, options: Options) {
 
 fn main() -> u8 {
   options = cli.read<Options>("ferns") catch e { return cli.report(e) }
-  grid = read_grid(options) catch e { return io.report(2, "ferns: {e}") }
+  check_picture_spares_outline(options) catch e { return io.report(2, "ferns: {e}") }
+  grid = read_grid(options.outline.path()) catch e { return io.report(2, "ferns: {e}") }
   (found, picture) = design(grid, options) catch e { return io.report(2, "ferns: {e}") }
   page = svg.write(grid.outline, picture)
   io.save_or_print(options.out?.path(), add => add(page)) catch e {
@@ -204,7 +205,10 @@ fn main() -> u8 {
   io.print_error(report.of_fit(found, picture))
   if options.plate is some(file) {
     plate = svg.write_plate(grid.outline, picture)
-    save_plate(file.path(), plate, options) catch e {
+    {
+      check_plate_spares_outline_and_picture(file.path(), options)
+      io.save(file.path(), plate.page)
+    } catch e {
       return io.report(1, "ferns: couldn't save the plate: {e}")
     }
 
