@@ -18,7 +18,12 @@ data Use { ancestry: Ancestry, named: Size }
 data Link { node: Size, named: Size }
 
 pub fn Showing.of(nodes: [Node], path_node: Size) -> Showing {
-  path = ancestry_of(nodes, path_node)
+  // A path that's hidden where it stands counts as hidden, whatever <use> it has.
+  (hidden, path) = (hidden_nodes(nodes), ancestry_of(nodes, path_node))
+  if hidden[path_node] {
+    return Showing { is_hidden: true, is_repeated: false, path, use: none }
+  }
+
   links = links_to(path, nodes)
   use: Use? = if links is [link] {
     Use { ancestry: ancestry_of(nodes, link.node), named: link.named }
@@ -26,10 +31,9 @@ pub fn Showing.of(nodes: [Node], path_node: Size) -> Showing {
     none
   }
 
-  hidden = hidden_nodes(nodes)
   holder = path.find_where(tag => tag.name is "defs" | "symbol") else {
     // The path is shown where it stands, so any <use> shows it again.
-    return Showing { is_hidden: hidden[path_node], is_repeated: not links.is_empty(), path, use }
+    return Showing { is_hidden: false, is_repeated: not links.is_empty(), path, use }
   }
 
   // A definition is only shown by a <use>, which can draw a <symbol> but not a <defs>.
@@ -40,7 +44,7 @@ pub fn Showing.of(nodes: [Node], path_node: Size) -> Showing {
   // It's repeated by a second <use>, or by one that repeats the first.
   is_repeated =
     links.size > 1 or (use is some(only) and not links_to(only.ancestry, nodes).is_empty())
-  Showing { is_hidden: hidden[path_node] or not is_drawn, is_repeated, path, use }
+  Showing { is_hidden: not is_drawn, is_repeated, path, use }
 }
 
 // The tags that could move or reshape the path: all that are around it or its <use>.
